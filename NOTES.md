@@ -1,0 +1,23 @@
+# Notes
+
+## Open questions about the spec
+- **May a policy set leave a register unchecked?** "Every register in some policy set" could mean
+  all sixteen, or those that the set lists. Here a set has to list all sixteen, so that a lost line
+  can't loosen it, but its author may give a register the value `any`. A computed set never does.
+- **Which hash?** The spec names none. It's SHA-256, for the registers and the digests.
+- **Who protects the files?** The spec has no hardware that vouches for the log, and no encryption
+  of the stored secret. So whoever can write the log or the policy, or read the secret's file, can
+  get the secret.
+
+## Rules that must always hold
+1. My secret is written only when every register of one policy set matches the boot. Matching a
+   part of one set and a part of another isn't enough.
+2. A boot that matches any set gets the secret, byte for byte.
+3. My secret goes to the unlocker's pipe and nowhere else. It's never in a report or an error.
+4. Registers start as zeros, and an event changes only the register that it names, to the hash of
+   the old value followed by the digest.
+5. A refusal names exactly the registers that differ, and the earliest event whose register index
+   or digest differs from the reference.
+6. A log with an event that can't be read, such as one whose register is out of range, is rejected
+   with that line's number. No event is skipped.
+7. A policy computed from a trusted log accepts that boot, and none with other register values.
