@@ -1,0 +1,29 @@
+// Finds where a boot log departs from a known-good reference log.
+pub module
+
+import ./replay { Event }
+
+// Whether both logs have an event at this position, with the same register and digest.
+spec fn agree_at(log: [Event], reference: [Event], at: Int) -> Bool {
+  0 <= at < log.size
+    and at < reference.size
+    and log[at].register == reference[at].register
+    and log[at].digest == reference[at].digest
+}
+
+// Returns the position of the earliest event that differs, or that only one of the logs has.
+pub fn first_divergence(log: [Event], reference: [Event]) -> Size? {
+  claim match result {
+    some(first) => first < max(log.size, reference.size)
+      and not agree_at(log, reference, first)
+      and every at in 0..first { agree_at(log, reference, at) }
+    none => every at in 0..max(log.size, reference.size) { agree_at(log, reference, at) }
+  }
+
+  for at, event in log {
+    expected = reference.get(at) else return at
+    if event.register != expected.register or event.digest != expected.digest { return at }
+  }
+
+  if log.size < reference.size { log.size } else { none }
+}
