@@ -1,0 +1,33 @@
+// The fields that logs and policies share, and what can be wrong with a line of either.
+pub module
+
+import arrays
+import codec
+import replay { Digest, Register }
+
+pub table Problem | message: Str {
+  bad_event       | "expected a stage, a register and a digest"
+  bad_register    | "the register isn't a number from 0 to 15"
+  bad_digest      | "the digest isn't 64 hex digits"
+}
+
+// This holds nothing from the file, which could be the secret, named in the wrong place.
+pub data InvalidLine { line_number: Int, problem: Problem }
+
+internal fn parse_register(word: [u8]) -> Register? {
+  claim match word.parse_digits(10) {
+    some(number) if number <= 15 => result is some(register) and register == number
+    else => result is none
+  }
+
+  Register.of(try word.parse_digits(10))
+}
+
+internal fn parse_digest(word: [u8]) -> Digest? {
+  claim (result is not none) == (word.size == 64 and codec.is_hex(word))
+  claim if result is some(digest) {
+    codec.hex_decoded(word) is some(bytes) and digest[..] == bytes
+  }
+
+  arrays.from_list(try codec.from_hex(word))
+}
