@@ -7,3 +7,4 @@ limits src/main.stet
 // The layers. A restricted one is granted nothing, so it only computes on what it's given.
 folder src/replay restricted
 folder src/parsing restricted
+folder src/policy restricted
