@@ -9,6 +9,11 @@ pub table Problem | message: Str {
   bad_event       | "expected a stage, a register and a digest"
   bad_register    | "the register isn't a number from 0 to 15"
   bad_digest      | "the digest isn't 64 hex digits"
+  bad_heading     | "expected `set` and a name of one word"
+  bad_entry       | "expected a register, and a digest or `any`"
+  wrong_register  | "a set has to list registers 0 to 15 in order"
+  incomplete_set  | "this set doesn't list all sixteen registers"
+  unchecked_set   | "this set checks no register, so it would accept every boot"
 }
 
 // This holds nothing from the file, which could be the secret, named in the wrong place.

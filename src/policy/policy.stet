@@ -4,15 +4,21 @@ pub module
 import arrays
 import replay { Digest, Register, Registers, register_count }
 
+pub type SetName = Text where is_word(it), "has to be one word"
+
 // The value that each register must have, or none where any value will do.
 pub type Expected = [Digest?; register_count]
 
-pub type RegisterSet { pub readonly name: Text, pub readonly expected: Expected }
+pub type RegisterSet { pub readonly name: SetName, pub readonly expected: Expected }
   // No set accepts every boot.
   claim any value in @expected { value is not none }
 
+fn is_word(text: Str) -> Bool {
+  not text.is_empty() and not text.chars.any(char => char.is_space() or char.is_unsafe_to_print())
+}
+
 // Returns none if no register is checked.
-pub fn RegisterSet.of(name: Str, expected: Expected) -> RegisterSet? {
+pub fn RegisterSet.of(name: SetName, expected: Expected) -> RegisterSet? {
   claim (result is none) == every value in expected { value is none }
   claim if result is some(set) { set.name == name and set.expected == expected }
 
@@ -20,7 +26,7 @@ pub fn RegisterSet.of(name: Str, expected: Expected) -> RegisterSet? {
 }
 
 // The set for a trusted boot.
-pub fn RegisterSet.exactly(name: Str, trusted: Registers) -> RegisterSet {
+pub fn RegisterSet.exactly(name: SetName, trusted: Registers) -> RegisterSet {
   claim every registers: Registers { matches(result, registers) == (registers == trusted) }
 
   RegisterSet { name, expected: arrays.map(trusted, value => some(value)) }
