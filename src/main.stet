@@ -2,25 +2,36 @@
 import cli
 import io
 import policy { RegisterSet, SetName }
+import release
 import replay { Event }
 import system
 import parsing/fields { InvalidLine }
 import parsing/log_file
 import parsing/policy_file
+import ./report
 
 // Releases a disk secret only if the machine booted the expected components.
 type Command =
+  | release(ReleaseOptions)  // write the secret to a pipe if the boot matches the policy
   | policy(log: cli.File, PolicyOptions)  // print a policy set that accepts a trusted log
+
+data ReleaseOptions {
+  log: cli.File,        // this boot's event log
+  policy: cli.File,     // the acceptable sets of register values
+  reference: cli.File,  // a known-good log, which is read only to explain a refusal
+  secret: cli.File,     // the stored disk secret
+}
 
 data PolicyOptions {
   name: SetName = "trusted",  // what reports call the set
 }
 
 Command is cli.Cli
+ReleaseOptions is cli.Cli
 PolicyOptions is cli.Cli { name as "--name NAME" }
 
 // The ways that a run can fail. Each one holds the message for the user.
-type Failure = bad_input(Text) | write_failed(Text)
+type Failure = refused(List<Text>) | bad_input(Text) | write_failed(Text)
 
 fn invalid_line(path: Path, invalid: InvalidLine) -> Failure {
   :bad_input("{path.display()}: line {invalid.line_number}: {invalid.problem.message}")
@@ -32,6 +43,52 @@ fn read_file(path: Path) -> List<u8> {
 
 fn read_log(path: Path) -> List<Event> {
   log_file.parse(read_file(path)) catch InvalidLine(invalid) { fail invalid_line(path, invalid) }
+}
+
+fn read_policy(path: Path) -> List<RegisterSet> {
+  text = read_file(path)
+  policy_file.parse(text) catch e {
+    fail match e {
+      InvalidLine(invalid) => invalid_line(path, invalid)
+      policy_file.NoSets(_) => Failure.bad_input("{path.display()}: no policy sets")
+    }
+  }
+}
+
+fn load_secret(path: Path) -> release.Secret {
+  release.load(path) catch e {
+    fail Failure.bad_input(match e {
+      io.Error(error) => error.unquoted()
+      release.EmptySecret(_) => "{path.display()}: the secret is empty"
+    })
+  }
+}
+
+// A reference that can't be read is noted, so that the rest of the report still appears.
+fn explain_departure(log: [Event], reference: Path) -> List<Text> {
+  known_good = read_log(reference) catch Failure.bad_input(message) {
+    return ["the reference can't be compared: {message}"]
+  }
+
+  report.departure(log, known_good)
+}
+
+fn release_secret(options: ReleaseOptions) {
+  log = read_log(options.log.path())
+  sets = read_policy(options.policy.path())
+  registers = replay.registers_after(log)
+  approval = policy.approve(sets, registers) else fail Failure.refused(
+    report.differing_registers(sets, registers) + explain_departure(log, options.reference.path())
+  )
+
+  secret = load_secret(options.secret.path())
+  release.deliver(secret, approval) catch e {
+    fail match e {
+      release.NotAPipe(_) =>
+        Failure.write_failed("standard output has to be a pipe to the unlocker")
+      io.Error(error) => Failure.write_failed("couldn't write the secret: {error.unquoted()}")
+    }
+  }
 }
 
 fn print_policy(log: Path, name: SetName) {
@@ -50,6 +107,7 @@ fn print_policy(log: Path, name: SetName) {
 
 fn run(command: Command) {
   match command {
+    :release(options) => release_secret(options)
     :policy(log, options) => print_policy(log.path(), options.name)
   }
 }
@@ -58,10 +116,17 @@ fn report_error(exit_code: u8, message: Str) -> u8 {
   io.report(exit_code, "bootgate: {system.unquoted_line(message)}")
 }
 
+fn report_refusal(lines: [Text]) -> u8 {
+  io.print_error("bootgate: the boot matches no policy set, so the secret wasn't released")
+  io.print_error(lines.join("\n"))
+  1
+}
+
 fn main() -> u8 {
   command = cli.read<Command>("bootgate") catch e { return cli.report(e) }
   run(command) catch failure {
     return match failure {
+      :refused(lines) => report_refusal(lines)
       :bad_input(message) => report_error(2, message)
       :write_failed(message) => report_error(3, message)
     }

@@ -1,5 +1,9 @@
 // These tests run the real main on a simulated machine.
-import server/scenarios { CommandResult, run_command, start_command, write_file }
+import file_details
+import io
+import server/scenarios {
+  CommandResult, main_host, remove_file, run_command, start_command, write_file,
+}
 
 const zeros: Text = "00".repeat(32)
 const ones: Text = "11".repeat(32)
@@ -20,8 +24,30 @@ fn set_text(name: Str, values: [(Int, Str)]) -> Text {
 
 fn good_set(name: Str) -> Text { set_text(name, [(0, after_ones), (4, after_both)]) }
 
+const disk_secret = "correct horse battery staple\n"
+const release_command = "release --log boot.log --policy policy --reference good.log --secret key"
+
+// The machine starts with a good boot, and with a pipe for standard output.
 fn with_tool(scene: fn()) {
-  scenarios.run(main, autostart: false, files: [("good.log", good_log)], scene)
+  scenarios.run(main, autostart: false, () => {
+    write_file("good.log", good_log)
+    write_file("boot.log", good_log)
+    write_file("policy", good_set("current"))
+    write_file("key", disk_secret)
+    main_host().run_function(() => {
+      io.make_folders("/dev")
+      file_details.make_pipe("/dev/stdout", 0x180)
+    })
+
+    scene()
+  })
+}
+
+fn released() -> CommandResult { CommandResult { stdout: disk_secret } }
+
+fn refused(lines: [Text]) -> CommandResult {
+  heading = "bootgate: the boot matches no policy set, so the secret wasn't released"
+  CommandResult { exit_code: 1, stderr: "{heading}\n{lines.join("\n")}\n" }
 }
 
 fn bad_input(message: Str) -> CommandResult {
@@ -54,5 +80,89 @@ test "a policy that can't be written is an error" with scenarios {
     process = start_command("policy good.log")
     process.close_output()
     expect process.wait_for_exit(1m) == 3
+  })
+}
+
+test "the expected boot gets the secret, and nothing else is printed" with scenarios {
+  with_tool(() => { expect run_command(release_command) == released() })
+}
+
+test "a boot that stops short is refused, until the policy allows it" with scenarios {
+  with_tool(() => {
+    write_file("boot.log", "rom 0 {ones}\nloader 4 {ones}\n")
+    expect run_command(release_command) == refused([
+      "set current:",
+      "  register 4 differs",
+      "    expected {after_both}",
+      "    actual   {after_ones}",
+      "the log first departs from the reference at event 3:",
+      "  log        has no more events",
+      "  reference  line 3: kernel 4 {twos}",
+    ])
+
+    write_file("policy", good_set("current") + run_command("policy boot.log --name next").stdout)
+    expect run_command(release_command) == released()
+    write_file("boot.log", good_log)
+    expect run_command(release_command) == released()
+  })
+}
+
+test "a broken reference doesn't stop a good boot, or hide a bad one's registers" with scenarios {
+  with_tool(() => {
+    write_file("good.log", "rom 16 {ones}\n")
+    expect run_command(release_command) == released()
+
+    write_file("boot.log", "{good_log}shell 9 {ones}\n")
+    expect run_command(release_command) == refused([
+      "set current:",
+      "  register 9 differs",
+      "    expected {zeros}",
+      "    actual   {after_ones}",
+      "the reference can't be compared: good.log: line 1: the register isn't a number from 0 to 15",
+    ])
+  })
+}
+
+test "an invalid input releases nothing, even after a part that matches" with scenarios {
+  (file, contents, message) = each(
+    ("boot.log", "{good_log}shell 16 {ones}\n", "line 4: the register isn't a number from 0 to 15"),
+    (
+      "policy",
+      "{good_set("current")}set next\n",
+      "line 18: this set doesn't list all sixteen registers",
+    ),
+    ("policy", "# Nothing yet\n", "no policy sets"),
+    ("key", "", "the secret is empty"),
+  )
+  with_tool(() => {
+    write_file(file, contents)
+    expect run_command(release_command) == bad_input("{file}: {message}")
+  })
+}
+
+test "a missing input releases nothing" with scenarios {
+  file = each("boot.log", "policy", "key")
+  with_tool(() => {
+    remove_file(file)
+    expect run_command(release_command) == bad_input("{file}: no such file or folder")
+  })
+}
+
+test "the secret isn't written unless the output is known to be a pipe" with scenarios {
+  with_tool(() => {
+    main_host().run_function(() => io.remove("/dev/stdout"))
+    expect run_command(release_command) == CommandResult {
+      exit_code: 3,
+      stderr: "bootgate: standard output has to be a pipe to the unlocker\n",
+    }
+  })
+}
+
+test "an unlocker that has gone is an error" with scenarios {
+  with_tool(() => {
+    process = start_command(release_command)
+    process.close_output()
+    expect process.wait_for_exit(1m) == 3
+    expect process.stderr().starts_with("bootgate: couldn't write the secret: ")
   })
 }

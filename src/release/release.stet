@@ -1,0 +1,32 @@
+// Reads the stored secret, and writes it to the unlocker. No other module can look inside it.
+pub module
+
+import io
+import policy { Approval }
+
+pub sealed Hidden
+
+pub type Secret = Hidden<List<u8>>
+
+pub data EmptySecret {}
+pub data NotAPipe {}
+
+pub fn load(path: Path) -> Secret fails io.Error | EmptySecret {
+  bytes = io.reader(path).read_all()
+
+  // To the unlocker, an empty secret would look just like a refusal.
+  if bytes.is_empty() { fail EmptySecret {} }
+
+  Hidden(bytes)
+}
+
+// A terminal would show the secret, and a file or a service manager's socket would keep it.
+fn is_output_a_pipe() -> Bool fails io.Error {
+  io.stat("/dev/stdout") is some(stat) and stat.kind is :pipe
+}
+
+pub fn deliver(secret: Secret, _approval: Approval) fails io.Error | NotAPipe {
+  if not is_output_a_pipe() { fail NotAPipe {} }
+
+  io.write_stdout(reveal secret)
+}
