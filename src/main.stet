@@ -1,4 +1,6 @@
 // The command line. This reads the files, passes them through the layers, and reports the outcome.
+must wipe memory
+
 import cli
 import io
 import policy { RegisterSet, SetName }
@@ -64,21 +66,32 @@ fn load_secret(path: Path) -> release.Secret {
   }
 }
 
-// A reference that can't be read is noted, so that the rest of the report still appears.
-fn explain_departure(log: [Event], reference: Path) -> List<Text> {
-  known_good = read_log(reference) catch Failure.bad_input(message) {
-    return ["the reference can't be compared: {message}"]
+// Reports quote the other inputs, so none may be the secret's file, by a slip or through a link.
+fn check_is_not_secret(input: Path, secret: Path) {
+  is_secret = io.is_same_file(input, secret) catch e { fail Failure.bad_input(e.unquoted()) }
+  if is_secret {
+    fail Failure.bad_input("{input.display()}: this is the secret's file")
   }
+}
 
-  report.departure(log, known_good)
+// A reference that can't be read is noted, so that the rest of the report still appears.
+fn explain_departure(log: [Event], options: ReleaseOptions) -> List<Text> {
+  {
+    check_is_not_secret(options.reference.path(), options.secret.path())
+    report.departure(log, read_log(options.reference.path()))
+  } catch Failure.bad_input(message) {
+    ["the reference can't be compared: {message}"]
+  }
 }
 
 fn release_secret(options: ReleaseOptions) {
+  check_is_not_secret(options.log.path(), options.secret.path())
+  check_is_not_secret(options.policy.path(), options.secret.path())
   log = read_log(options.log.path())
   sets = read_policy(options.policy.path())
   registers = replay.registers_after(log)
   approval = policy.approve(sets, registers) else fail Failure.refused(
-    report.differing_registers(sets, registers) + explain_departure(log, options.reference.path())
+    report.differing_registers(sets, registers) + explain_departure(log, options)
   )
 
   secret = load_secret(options.secret.path())

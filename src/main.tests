@@ -166,3 +166,33 @@ test "an unlocker that has gone is an error" with scenarios {
     expect process.stderr().starts_with("bootgate: couldn't write the secret: ")
   })
 }
+
+test "a secret that's named in the wrong place isn't shown" with scenarios {
+  with_tool(() => {
+    expect run_command("release --log key --policy policy --reference good.log --secret boot.log")
+      == bad_input("key: line 1: expected a stage, a register and a digest")
+    expect run_command("release --log boot.log --policy key --reference good.log --secret policy")
+      == bad_input("key: line 1: expected `set` and a name of one word")
+    expect run_command("policy key")
+      == bad_input("key: line 1: expected a stage, a register and a digest")
+  })
+}
+
+test "a secret that reads as an input isn't shown through a link" with scenarios {
+  (file, contents, exit_code) = each(
+    ("boot.log", "hunter2 0 {twos}\n", 2),
+    ("good.log", "hunter2 0 {twos}\n", 1),
+    ("policy", good_set("hunter2"), 2),
+  )
+  with_tool(() => {
+    write_file("key", contents)
+    write_file("boot.log", "")
+    remove_file(file)
+    main_host().run_function(() => file_details.make_symlink("key", "./{file}"))
+
+    outcome = run_command(release_command)
+    expect outcome.exit_code == exit_code and outcome.stdout == ""
+    expect outcome.stderr.ends_with("{file}: this is the secret's file\n")
+    expect not outcome.stderr.contains("hunter2")
+  })
+}
