@@ -1,16 +1,21 @@
 // The command line. This reads the files, passes them through the layers, and reports the outcome.
 must wipe memory
+must only panic explicitly
 
 import cli
 import io
 import policy { RegisterSet, SetName }
 import release
-import replay { Event }
+import replay { Event, Register }
 import system
 import parsing/fields { InvalidLine }
 import parsing/log_file
 import parsing/policy_file
 import ./report
+
+// The claims on `release_secret` cover every read and write of the secret.
+claim never uses release.load except [release_secret]
+claim never uses release.deliver except [release_secret]
 
 // Releases a disk secret only if the machine booted the expected components.
 type Command =
@@ -84,7 +89,35 @@ fn explain_departure(log: [Event], options: ReleaseOptions) -> List<Text> {
   }
 }
 
+// Whether the log replays to every value that one of the sets gives.
+spec fn replays_to_a_set(log: [Event], sets: [RegisterSet]) -> Bool {
+  any set in sets {
+    every register: Register {
+      if set.expected[register] is some(value) { value[..] == replay.value_after(log, register) }
+    }
+  }
+}
+
+// Whether the named log and policy have been read, and were found to match, or not to.
+spec fn has_read_boot(options: ReleaseOptions, is_match: Bool) -> Bool {
+  any read_log(log_path) returned log {
+    any read_policy(policy_path) returned sets {
+      log_path == options.log.path()
+        and policy_path == options.policy.path()
+        and replays_to_a_set(log, sets) == is_match
+    }
+  }
+}
+
 fn release_secret(options: ReleaseOptions) {
+  // The secret isn't written, or even read, until the boot has matched.
+  claim before release.load(_) { has_read_boot(options, is_match: true) }
+  claim before release.deliver(_, _) { has_read_boot(options, is_match: true) }
+  claim if fails Failure.refused(_) { has_read_boot(options, is_match: false) }
+  claim if succeeds { release.deliver returned _ }
+  claim never uses Stdout except [release.deliver]
+  claim never uses Console except [release.deliver]
+
   check_is_not_secret(options.log.path(), options.secret.path())
   check_is_not_secret(options.policy.path(), options.secret.path())
   log = read_log(options.log.path())

@@ -26,6 +26,12 @@ fn is_output_a_pipe() -> Bool fails io.Error {
 }
 
 pub fn deliver(secret: Secret, _approval: Approval) fails io.Error | NotAPipe {
+  claim before io.write_stdout(_) {
+    any io.stat(_) returned some(stat) { stat.kind is :pipe }
+  }
+
+  claim if succeeds { io.write_stdout returned _ }
+
   if not is_output_a_pipe() { fail NotAPipe {} }
 
   io.write_stdout(reveal secret)
