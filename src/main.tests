@@ -1,6 +1,8 @@
 // These tests run the real main on a simulated machine.
+import codec
 import file_details
 import io
+import sha256
 import server/scenarios {
   CommandResult, main_host, remove_file, run_command, start_command, write_file,
 }
@@ -16,7 +18,7 @@ const after_both = "78830000e1197790a7e1884139a65721210d642ad112e6c9899a05cb2140
 const good_log: Text = "rom 0 {ones}\nloader 4 {ones}\nkernel 4 {twos}\n"
 
 // A set's text, in which the registers that aren't given are zeros.
-fn set_text(name: Str, values: [(Int, Str)]) -> Text {
+fn set_text(name: Str, values: [(Int, Text)]) -> Text {
   var lines = List.filled_by(16, register => "{register} {zeros}\n")
   for (register, value) in values { lines[register] = "{register} {value}\n" }
   "set {name}\n" + lines.join("")
@@ -194,5 +196,89 @@ test "a secret that reads as an input isn't shown through a link" with scenarios
     expect outcome.exit_code == exit_code and outcome.stdout == ""
     expect outcome.stderr.ends_with("{file}: this is the secret's file\n")
     expect not outcome.stderr.contains("hunter2")
+  })
+}
+
+// A model of SPEC.md. It has few registers and digests, so that generated logs often agree.
+table Slot | index: Int {
+  first    | 0
+  last     | 15
+}
+
+data Measurement { slot: Slot, is_twos: Bool }
+
+// The policy has a set for each boot that's trusted, which may leave one register unchecked.
+data Boot { measurements: List<Measurement>, is_trusted: Bool, unchecked: Slot? }
+
+fn Measurement.digest(self) -> Text {
+  if @is_twos { twos } else { ones }
+}
+
+fn Measurement.line(self, stage: Str) -> Text { "{stage} {@slot.index} {@digest()}" }
+
+fn model_value(boot: Boot, slot: Slot) -> Text {
+  var value = zeros
+  for measurement in boot.measurements.filter(measurement => measurement.slot == slot) {
+    bytes = codec.from_hex(value + measurement.digest()) else panic("both are hex")
+    value = codec.hex(sha256.sha256(bytes))
+  }
+
+  value
+}
+
+fn model_set(boot: Boot) -> Text {
+  set_text(
+    "s",
+    Slot.all.map(
+      slot => (slot.index, if boot.unchecked == slot { "any" } else { model_value(boot, slot) })
+    ),
+  )
+}
+
+fn model_event(boot: Boot, at: Int, stage: Str) -> Text {
+  measurement = boot.measurements.get(at) else return "has no more events"
+  "line {at + 1}: {measurement.line(stage)}"
+}
+
+fn model_outcome(boot: Boot, trusted: [Boot], reference: Boot) -> CommandResult {
+  var lines = List<Text>()
+  for set in trusted {
+    differing = Slot.all.filter(
+      slot => set.unchecked != slot and model_value(set, slot) != model_value(boot, slot)
+    )
+    if differing.is_empty() { return released() }
+
+    lines.push("set s:")
+    for slot in differing {
+      lines.push("  register {slot.index} differs")
+      lines.push("    expected {model_value(set, slot)}")
+      lines.push("    actual   {model_value(boot, slot)}")
+    }
+  }
+
+  if boot.measurements == reference.measurements {
+    return refused(
+      lines + ["the log has the same events as the reference, which the policy doesn't accept"]
+    )
+  }
+
+  at = boot.measurements.common_prefix(reference.measurements).size
+  refused(
+    lines + [
+      "the log first departs from the reference at event {at + 1}:",
+      "  log        {model_event(boot, at, "booted")}",
+      "  reference  {model_event(reference, at, "known")}",
+    ]
+  )
+}
+
+test "a release agrees with a simple model" (boot: Boot, reference: Boot, others: List<Boot>)
+    with scenarios {
+  trusted = [reference] + (others + [boot]).filter(other => other.is_trusted)
+  with_tool(() => {
+    write_file("boot.log", boot.measurements.map(item => item.line("booted")).join("\n"))
+    write_file("good.log", reference.measurements.map(item => item.line("known")).join("\n"))
+    write_file("policy", trusted.map(set => model_set(set)).join(""))
+    expect run_command(release_command) == model_outcome(boot, trusted, reference)
   })
 }
