@@ -33,5 +33,42 @@ mv out policy
 expect_exit 2 "$PROGRAM" policy good.log --name 'two words'
 expect_text err 'has to be one word'
 
+# The secret isn't text, and is larger than a pipe's buffer.
+{ printf '\000\377\r\n'; seq 100000; } > key
+
+release() { "$PROGRAM" release --log "$1" --policy policy --reference good.log --secret key; }
+
+# Runs a release into a named pipe, whose reader saves what it gets in the file received.
+release_to_pipe() {
+  cat unlocker > received &
+  release_code=0
+  release "$1" > unlocker || release_code=$?
+  wait
+  return "$release_code"
+}
+
+mkfifo unlocker
+expect_exit 0 release_to_pipe good.log
+cmp key received
+cmp /dev/null err
+
+release good.log | cmp key -
+cat good.log | release /dev/stdin | cmp key -
+
+sed "s/$(digest loader)/$(digest rootkit)/" good.log > bad.log
+expect_exit 1 release_to_pipe bad.log
+cmp /dev/null received
+expect_text err 'register 4 differs'
+expect_text err 'departs from the reference at event 2'
+
+# Standard output is a file here.
+expect_exit 3 release good.log
+cmp /dev/null out
+expect_text err 'has to be a pipe'
+
+ln key linked.log
+expect_exit 2 release_to_pipe linked.log
+expect_text err "this is the secret's file"
+
 expect_exit 0 "$PROGRAM" --help
 expect_text out usage
