@@ -35,8 +35,21 @@ fn parse_heading(line: Line) -> SetName? {
   if keyword == "set".bytes { SetName.of(try name.utf8()) } else { none }
 }
 
+// Whether this line gives the register this value. Only the word `any` leaves it unchecked.
+spec fn gives(line: Line, register: Register, expected: Digest?) -> Bool {
+  line.words.size == 2
+    and line.words[0].parse_digits(10) is some(listed)
+    and listed == register
+    and match expected {
+      some(digest) => codec.hex_decoded(line.words[1]) is some(bytes) and bytes == digest[..]
+      none => line.words[1] == "any".bytes
+    }
+}
+
 // Returns none for `any`.
 fn parse_entry(line: Line, register: Register) -> Digest? {
+  claim if succeeds { gives(line, register, result) }
+
   [index, value] = line.words else fail line.invalid(:bad_entry)
   listed = parse_register(index) else fail line.invalid(:bad_register)
   if listed != register { fail line.invalid(:wrong_register) }
@@ -48,6 +61,11 @@ fn parse_entry(line: Line, register: Register) -> Digest? {
 
 fn parse_set(heading: Line, entries: [Line]) -> RegisterSet {
   require entries.size <= register_count
+  claim if succeeds {
+    entries.size == 16 and every register: Register {
+      gives(entries[register], register, result.expected[register])
+    }
+  }
 
   name = parse_heading(heading) else fail heading.invalid(:bad_heading)
   var expected: Expected = [none; register_count]
@@ -62,6 +80,16 @@ fn parse_set(heading: Line, entries: [Line]) -> RegisterSet {
 }
 
 pub fn parse(text: [u8]) -> List<RegisterSet> fails InvalidLine | NoSets {
+  // Each set's values are those of the sixteen lines after its heading, and no line is left over.
+  claim if succeeds {
+    lines = significant_lines(text)
+    lines.size == 17 * result.size and every at, set in result {
+      every register: Register {
+        gives(lines[17 * at + 1 + register], register, set.expected[register])
+      }
+    }
+  }
+
   lines = significant_lines(text)
   if lines.is_empty() { fail NoSets {} }
 
