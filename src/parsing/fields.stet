@@ -1,7 +1,6 @@
 // The fields that logs and policies share, and what can be wrong with a line of either.
 pub module
 
-import arrays
 import codec
 import replay { Digest, Register }
 
@@ -34,5 +33,10 @@ internal fn parse_digest(word: [u8]) -> Digest? {
     codec.hex_decoded(word) is some(bytes) and digest[..] == bytes
   }
 
-  arrays.from_list(try codec.from_hex(word))
+  bytes = try codec.from_hex(word)
+  var digest: Digest = [0; 32]
+  if bytes.size != digest.size { return none }
+
+  digest.copy_from(bytes)
+  digest
 }

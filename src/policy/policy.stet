@@ -1,7 +1,6 @@
 // Decides whether a boot's registers are acceptable. A policy is a list of register sets.
 pub module
 
-import arrays
 import replay { Digest, Register, Registers, register_count }
 
 pub type SetName = Text where is_word(it), "has to be one word"
@@ -29,7 +28,9 @@ pub fn RegisterSet.of(name: SetName, expected: Expected) -> RegisterSet? {
 pub fn RegisterSet.exactly(name: SetName, trusted: Registers) -> RegisterSet {
   claim every registers: Registers { matches(result, registers) == (registers == trusted) }
 
-  RegisterSet { name, expected: arrays.map(trusted, value => some(value)) }
+  var expected: Expected = [none; register_count]
+  for register, value in trusted { expected[register] = value }
+  RegisterSet { name, expected }
 }
 
 pub spec fn matches(set: RegisterSet, registers: Registers) -> Bool {
