@@ -21,3 +21,17 @@
 6. A log with an event that can't be read, such as one whose register is out of range, is rejected
    with that line's number. No event is skipped.
 7. A policy computed from a trusted log accepts that boot, and none with other register values.
+
+## Other rules
+- Events are compared with the reference by their position, and stage names are ignored. If one log
+  is the start of the other, they depart where the shorter one ends.
+- Only the registers decide a release, so events for different registers may come in another order.
+- A refusal lists the differing registers for every set, in the policy's order. Sets may share a name.
+- The reference is read only after a refusal, so a broken one can't stop a good boot. The report then
+  says why it can't be compared, and the exit code is still 1.
+- A bad line anywhere in the log or the policy stops a release, even if an earlier set matches.
+- A set that's all `any`, a policy with no sets, and an empty secret are errors.
+- No policy is computed from a log with no events, since it would accept a boot that measured nothing.
+- A computed set is called `trusted` unless `--name` is given.
+- An error never quotes a file's contents, and the secret's file can't also be the log, the policy or
+  the reference, under any name.
