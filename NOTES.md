@@ -33,5 +33,5 @@
 - A set that's all `any`, a policy with no sets, and an empty secret are errors.
 - No policy is computed from a log with no events, since it would accept a boot that measured nothing.
 - A computed set is called `trusted` unless `--name` is given.
-- An error never quotes a file's contents, and the secret's file can't also be the log, the policy or
-  the reference, under any name.
+- An error never quotes a file's contents, and the secret's file is never read as the log, the
+  policy or the reference of a release, under any name.

@@ -54,7 +54,7 @@ register unchecked. Blank lines and lines that begin with `#` are skipped.
 - The secret is loaded and written only after the log that was read replays to every value of one
   set in the policy that was read. A boot is reported as not matching only if it matches no set.
 - Registers start as zeros, and each event extends only the register that it names.
-- A log is accepted exactly when all its lines are blank or valid events, and each event's register
+- A log parses exactly when all its lines are blank or valid events, and each event's register
   and digest are kept, in order. Otherwise the first bad line is the one that's rejected.
 - An accepted policy's values are the ones that its lines give, and every set checks a register.
   Skipping comments, and accepting every valid policy, are only tested.
