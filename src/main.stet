@@ -5,7 +5,7 @@ must only panic explicitly
 import cli
 import io
 import policy { RegisterSet, SetName }
-import release
+import release { has_read }
 import replay { Event, Register }
 import system
 import parsing/fields { InvalidLine }
@@ -114,7 +114,11 @@ fn release_secret(options: ReleaseOptions) {
   claim before release.load(_) { has_read_boot(options, is_match: true) }
   claim before release.deliver(_, _) { has_read_boot(options, is_match: true) }
   claim if fails Failure.refused(_) { has_read_boot(options, is_match: false) }
-  claim if succeeds { release.deliver returned _ }
+
+  // The output is the bytes of the secret's file, once, and nothing else.
+  claim before io.write_stdout(bytes) { has_read(options.secret.path(), bytes) }
+  claim io.write_stdout.calls.size <= 1
+  claim if succeeds { release.deliver returned _ and io.write_stdout returned _ }
   claim never uses Stdout except [release.deliver]
   claim never uses Console except [release.deliver]
 

@@ -4,7 +4,7 @@ import file_details
 import io
 import sha256
 import server/scenarios {
-  CommandResult, main_host, remove_file, run_command, start_command, write_file,
+  CommandResult, HostProcess, main_host, remove_file, run_command, start_command, write_file,
 }
 
 const zeros: Text = "00".repeat(32)
@@ -87,6 +87,32 @@ test "a policy that can't be written is an error" with scenarios {
 
 test "the expected boot gets the secret, and nothing else is printed" with scenarios {
   with_tool(() => { expect run_command(release_command) == released() })
+}
+
+// A run whose output needn't be text.
+data Outcome { exit_code: Int?, stdout: List<u8>, stderr: Text }
+
+fn outcome_of(process: HostProcess) -> Outcome {
+  exit_code = process.wait_for_exit(1m)
+  Outcome { exit_code, stdout: process.stdout_bytes(), stderr: process.stderr() }
+}
+
+fn expect_released(key: [u8]) {
+  write_file("key", key)
+  expect outcome_of(start_command(release_command))
+    == Outcome { exit_code: 0, stdout: key, stderr: "" }
+}
+
+// Keys come in a few sizes, which generated ones seldom have.
+const key_sizes = [1, 16, 20, 24, 32, 48, 64, 128, 256, 512, 4096]
+
+test "a key of a usual size arrives unchanged" with scenarios {
+  byte: u8 = each(0, '\n', ' ', 'k', 0xff)
+  with_tool(() => for size in key_sizes { expect_released(List.filled(size, byte)) })
+}
+
+test "any secret arrives unchanged" (first: u8, rest: List<u8>) with scenarios {
+  with_tool(() => expect_released([first] + rest))
 }
 
 test "a boot that stops short is refused, until the policy allows it" with scenarios {

@@ -11,6 +11,15 @@ pub type Secret = Hidden<List<u8>>
 pub data EmptySecret {}
 pub data NotAPipe {}
 
+// Whether the file was read from its start to its end, and these were its bytes.
+pub spec fn has_read(path: Path, contents: [u8]) -> Bool {
+  any io.reader(opened) returned reader {
+    opened == path and any io.Reader.read_all(source) returned bytes {
+      identical(source, reader) and bytes == contents
+    }
+  }
+}
+
 pub fn load(path: Path) -> Secret fails io.Error | EmptySecret {
   bytes = io.reader(path).read_all()
 
@@ -31,6 +40,8 @@ pub fn deliver(secret: Secret, _approval: Approval) fails io.Error | NotAPipe {
   }
 
   claim if succeeds { io.write_stdout returned _ }
+  claim io.write_stdout.calls.size <= 1
+  claim never uses Stdout except [io.write_stdout]
 
   if not is_output_a_pipe() { fail NotAPipe {} }
 
