@@ -16,6 +16,7 @@ import ./report
 // The claims on `release_secret` cover every read and write of the secret.
 claim never uses release.load except [release_secret]
 claim never uses release.deliver except [release_secret]
+claim never uses files except [release_secret, print_policy]
 
 // Releases a disk secret only if the machine booted the expected components.
 type Command =
@@ -45,6 +46,9 @@ fn invalid_line(path: Path, invalid: InvalidLine) -> Failure {
 }
 
 fn read_file(path: Path) -> List<u8> {
+  claim before io.reader(opened) { opened == path }
+  claim never uses files except [io.reader, io.Reader.read_all]
+
   io.reader(path).read_all() catch e { fail Failure.bad_input(e.unquoted()) }
 }
 
@@ -109,7 +113,25 @@ spec fn has_read_boot(options: ReleaseOptions, is_match: Bool) -> Bool {
   }
 }
 
-fn release_secret(options: ReleaseOptions) {
+// Whether this only puts into words how `load` or `deliver` failed, and adds nothing of the secret.
+spec fn words_release_error(failure: Failure, secret: Path) -> Bool {
+  match failure {
+    :refused(_) => false
+    :bad_input(message) => (release.load failed release.EmptySecret(_)
+        and message == "{secret.display()}: the secret is empty")
+      or any release.load(_) failed cause {
+        cause is io.Error(error) and message == error.unquoted()
+      }
+    :write_failed(message) => (release.deliver failed release.NotAPipe(_)
+        and message == "standard output has to be a pipe to the unlocker")
+      or any release.deliver(_, _) failed cause {
+        cause is io.Error(error) and message == "couldn't write the secret: {error.unquoted()}"
+      }
+  }
+}
+
+// With no port for messages here, all that can be reported is the failure.
+fn release_secret(options: ReleaseOptions) uses files.read, Stdin, Stdout.write_unbuffered {
   // The secret isn't written, or even read, until the boot has matched.
   claim before release.load(_) { has_read_boot(options, is_match: true) }
   claim before release.deliver(_, _) { has_read_boot(options, is_match: true) }
@@ -121,6 +143,14 @@ fn release_secret(options: ReleaseOptions) {
   claim if succeeds { release.deliver returned _ and io.write_stdout returned _ }
   claim never uses Stdout except [release.deliver]
   claim never uses Console except [release.deliver]
+
+  // The failure doesn't depend on the secret, whose file is read only by `load`.
+  claim if fails failure {
+    release.load never called or words_release_error(failure, options.secret.path())
+  }
+
+  claim before read_file(path) { io.is_same_file(path, options.secret.path()) returned false }
+  claim never uses files except [read_file, io.is_same_file, release.load, release.deliver]
 
   check_is_not_secret(options.log.path(), options.secret.path())
   check_is_not_secret(options.policy.path(), options.secret.path())

@@ -195,6 +195,46 @@ test "an unlocker that has gone is an error" with scenarios {
   })
 }
 
+// The ways that a release can end, though its secret is fine.
+type Ending = released | refused | no_reference | bad_log | bad_policy | not_a_pipe | unlocker_gone
+
+// The exit code and standard error of a release that ends this way.
+fn messages_of(ending: Ending, key: [u8]) -> (Int?, Text) {
+  write_file("key", key)
+  process = start_command(release_command)
+  if ending is :unlocker_gone { process.close_output() }
+  outcome = outcome_of(process)
+  expect outcome.stdout == if ending is :released { key } else { [] }
+  (outcome.exit_code, outcome.stderr)
+}
+
+fn expect_same_messages(ending: Ending, keys: [List<u8>]) {
+  match ending {
+    :released | :unlocker_gone => {}
+    :refused => write_file("boot.log", "rom 0 {twos}")
+    :no_reference => {
+      write_file("boot.log", "rom 0 {twos}")
+      remove_file("good.log")
+    }
+    :bad_log => write_file("boot.log", "rom 16 {ones}")
+    :bad_policy => write_file("policy", "set")
+    :not_a_pipe => main_host().run_function(() => io.remove("/dev/stdout"))
+  }
+
+  usual = messages_of(ending, disk_secret)
+  for key in keys { expect messages_of(ending, key) == usual }
+}
+
+test "messages are the same for a key of each usual size" with scenarios {
+  ending = each(Ending.all)
+  with_tool(() => expect_same_messages(ending, key_sizes.map(size => List.filled(size, u8('k')))))
+}
+
+test "messages are the same for any secret" (ending: Ending, first: u8, rest: List<u8>)
+    with scenarios {
+  with_tool(() => expect_same_messages(ending, [[first] + rest]))
+}
+
 test "a secret that's named in the wrong place isn't shown" with scenarios {
   with_tool(() => {
     expect run_command("release --log key --policy policy --reference good.log --secret boot.log")

@@ -61,6 +61,12 @@ cmp /dev/null received
 expect_text err 'register 4 differs'
 expect_text err 'departs from the reference at event 2'
 
+# A disk key is usually 32 bytes.
+digest key | head -c 32 > key
+expect_exit 0 release_to_pipe good.log
+cmp key received
+cmp /dev/null err
+
 # Standard output is a file here.
 expect_exit 3 release good.log
 cmp /dev/null out

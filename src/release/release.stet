@@ -4,6 +4,8 @@ pub module
 import io
 import policy { Approval }
 
+const output_path: Path = "/dev/stdout"
+
 pub sealed Hidden
 
 pub type Secret = Hidden<List<u8>>
@@ -20,7 +22,22 @@ pub spec fn has_read(path: Path, contents: [u8]) -> Bool {
   }
 }
 
+// Whether the system gave this error for opening the file, or for reading it.
+pub spec fn has_read_failed(path: Path, error: io.Error) -> Bool {
+  (any io.reader(opened) failed cause { opened == path and cause == error })
+    or any io.reader(opened) returned reader {
+      opened == path and any io.Reader.read_all(source) failed cause {
+        identical(source, reader) and cause == error
+      }
+    }
+}
+
 pub fn load(path: Path) -> Secret fails io.Error | EmptySecret {
+  // A failure tells nothing about the secret, unless it's that there is none.
+  claim if fails io.Error(error) { has_read_failed(path, error) }
+  claim if fails EmptySecret(_) { has_read(path, []) }
+  claim if succeeds { not has_read(path, []) }
+
   bytes = io.reader(path).read_all()
 
   // To the unlocker, an empty secret would look just like a refusal.
@@ -31,12 +48,24 @@ pub fn load(path: Path) -> Secret fails io.Error | EmptySecret {
 
 // A terminal would show the secret, and a file or a service manager's socket would keep it.
 fn is_output_a_pipe() -> Bool fails io.Error {
-  io.stat("/dev/stdout") is some(stat) and stat.kind is :pipe
+  io.stat(output_path) is some(stat) and stat.kind is :pipe
+}
+
+// Whether standard output has been found to be a pipe, or not to be one.
+spec fn has_checked_output(is_pipe: Bool) -> Bool {
+  any io.stat(path) returned found {
+    path == output_path and (found is some(stat) and stat.kind is :pipe) == is_pipe
+  }
 }
 
 pub fn deliver(secret: Secret, _approval: Approval) fails io.Error | NotAPipe {
-  claim before io.write_stdout(_) {
-    any io.stat(_) returned some(stat) { stat.kind is :pipe }
+  claim before io.write_stdout(_) { has_checked_output(is_pipe: true) }
+
+  // Only the output can make this fail, so a failure tells nothing about the secret.
+  claim if fails NotAPipe(_) { has_checked_output(is_pipe: false) }
+  claim if fails io.Error(error) {
+    (any io.stat(path) failed cause { path == output_path and cause == error })
+      or any io.write_stdout(_) failed cause { cause == error }
   }
 
   claim if succeeds { io.write_stdout returned _ }
