@@ -1,6 +1,6 @@
 #!/usr/bin/env python3
-# Checks the built program against hashlib on a log of a million events, and tries the outputs that
-# a shell script can't make.
+# Checks the built program against hashlib on a log of a million events, and tries a long policy and
+# the outputs that a shell script can't make.
 import hashlib
 import os
 import pty
@@ -10,6 +10,7 @@ from pathlib import Path
 
 PROGRAM = os.environ["PROGRAM"]
 EVENT_COUNT = 1_000_000
+SET_COUNT = 10_000
 SECRET = b"disk secret"
 
 
@@ -42,6 +43,18 @@ run = release("short.log")
 assert (run.returncode, run.stdout) == (1, b""), run
 assert run.stderr.count(b" differs\n") == 1, run
 assert f"at event {EVENT_COUNT}:".encode() in run.stderr, run
+
+# Only the last of many sets matches, and a bad line after it still stops the release.
+Path("policy").write_text(policy.replace(registers[0].hex(), "0" * 64) * (SET_COUNT - 1) + policy)
+run = release("good.log")
+assert (run.returncode, run.stdout, run.stderr) == (0, SECRET, b""), run
+
+with open("policy", "a") as file:
+    file.write("oops\n")
+run = release("good.log")
+assert (run.returncode, run.stdout) == (2, b""), run
+assert f"policy: line {17 * SET_COUNT + 1}:".encode() in run.stderr, run
+Path("policy").write_text(policy)
 
 # A service's output is often a socket that leads to the system's log.
 _, terminal = pty.openpty()

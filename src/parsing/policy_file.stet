@@ -3,13 +3,73 @@
 pub module
 
 import codec
-import policy { Expected, RegisterSet, SetName }
+import policy { Expected, RegisterSet, SetName, is_word }
 import replay { Digest, Register, register_count }
 import ./fields { InvalidLine, Problem, parse_digest, parse_register }
 
 const lines_per_set = 1 + register_count
 
 pub data NoSets {}
+
+// The format, for the claims. A row is the words of a line that's neither blank nor a comment.
+type Row = List<List<u8>>
+
+spec fn rows_of(lines: [List<u8>]) -> List<Row> {
+  lines.map(line => line.word_list()).filter(words => words.size > 0 and words[0].first() != '#')
+}
+
+// Each set has seventeen rows, though the last may be cut short.
+spec fn rows_of_set(rows: [Row], at: Int) -> [Row] {
+  rows[(17 * at).clamp(0, rows.size)..(17 * at + 17).clamp(0, rows.size)]
+}
+
+spec fn is_heading(row: Row) -> Bool {
+  row.size == 2 and row[0] == "set".bytes and row[1].utf8() is some(name) and is_word(name)
+}
+
+spec fn is_entry(row: Row, register: Int) -> Bool {
+  row.size == 2
+    and row[0].parse_digits(10) == some(register)
+    and (row[1] == "any".bytes or (row[1].size == 64 and codec.is_hex(row[1])))
+}
+
+spec fn is_set(rows: [Row]) -> Bool {
+  opaque
+  rows.size == 17
+    and is_heading(rows[0])
+    and (every register: Register { is_entry(rows[1 + register], register) })
+    and any register: Register { rows[1 + register].last() != some("any".bytes) }
+}
+
+// Whether the text is one or more sets, with no row left over.
+pub spec fn is_policy(text: [u8]) -> Bool {
+  rows = rows_of(text.line_list())
+  rows.size > 0
+    and rows.size % 17 == 0
+    and every at in 0..rows.size / 17 { is_set(rows_of_set(rows, at)) }
+}
+
+// Whether this row gives the register this value. Only the word `any` leaves it unchecked.
+spec fn gives(row: Row, register: Register, expected: Digest?) -> Bool {
+  row.size == 2 and row[0].parse_digits(10) == some(register) and match expected {
+    some(digest) => codec.hex_decoded(row[1]) is some(bytes) and bytes == digest[..]
+    none => row[1] == "any".bytes
+  }
+}
+
+// Whether these rows give the set's name and all of its values.
+spec fn spells(rows: [Row], set: RegisterSet) -> Bool {
+  opaque
+  rows.size == 17
+    and rows[0] == ["set".bytes, set.name.bytes]
+    and every register: Register { gives(rows[1 + register], register, set.expected[register]) }
+}
+
+// Whether these are all of the text's sets, in order.
+pub spec fn are_sets_of(text: [u8], sets: [RegisterSet]) -> Bool {
+  rows = rows_of(text.line_list())
+  rows.size == 17 * sets.size and every at, set in sets { spells(rows_of_set(rows, at), set) }
+}
 
 // A line that's neither blank nor a comment.
 data Line { number: Int, words: List<[u8]> }
@@ -19,8 +79,12 @@ fn Line.invalid(self, problem: Problem) -> InvalidLine {
 }
 
 fn significant_lines(text: [u8]) -> List<Line> {
+  claim result.map(line => line.words) == rows_of(text.line_list())
+
   var lines = List<Line>()
   for at, line in text.lines() {
+    invariant lines.map(kept => kept.words) == rows_of(text.line_list()[..at])
+
     words = line.words().list()
     if words.first() is some(first) and not first.starts_with("#") {
       lines.push(Line { number: at + 1, words })
@@ -31,24 +95,17 @@ fn significant_lines(text: [u8]) -> List<Line> {
 }
 
 fn parse_heading(line: Line) -> SetName? {
+  claim (result is not none) == is_heading(line.words)
+  claim if result is some(name) { line.words == ["set".bytes, name.bytes] }
+
   [keyword, name] = line.words else return none
   if keyword == "set".bytes { SetName.of(try name.utf8()) } else { none }
 }
 
-// Whether this line gives the register this value. Only the word `any` leaves it unchecked.
-spec fn gives(line: Line, register: Register, expected: Digest?) -> Bool {
-  line.words.size == 2
-    and line.words[0].parse_digits(10) is some(listed)
-    and listed == register
-    and match expected {
-      some(digest) => codec.hex_decoded(line.words[1]) is some(bytes) and bytes == digest[..]
-      none => line.words[1] == "any".bytes
-    }
-}
-
 // Returns none for `any`.
 fn parse_entry(line: Line, register: Register) -> Digest? {
-  claim if succeeds { gives(line, register, result) }
+  claim succeeds == is_entry(line.words, register)
+  claim if succeeds { gives(line.words, register, result) }
 
   [index, value] = line.words else fail line.invalid(:bad_entry)
   listed = parse_register(index) else fail line.invalid(:bad_register)
@@ -61,11 +118,9 @@ fn parse_entry(line: Line, register: Register) -> Digest? {
 
 fn parse_set(heading: Line, entries: [Line]) -> RegisterSet {
   require entries.size <= register_count
-  claim if succeeds {
-    entries.size == 16 and every register: Register {
-      gives(entries[register], register, result.expected[register])
-    }
-  }
+  spec rows = [heading.words] + entries.map(entry => entry.words)
+  claim succeeds == is_set(rows)
+  claim if succeeds { spells(rows, result) }
 
   name = parse_heading(heading) else fail heading.invalid(:bad_heading)
   var expected: Expected = [none; register_count]
@@ -80,21 +135,24 @@ fn parse_set(heading: Line, entries: [Line]) -> RegisterSet {
 }
 
 pub fn parse(text: [u8]) -> List<RegisterSet> fails InvalidLine | NoSets {
-  // Each set's values are those of the sixteen lines after its heading, and no line is left over.
-  claim if succeeds {
-    lines = significant_lines(text)
-    lines.size == 17 * result.size and every at, set in result {
-      every register: Register {
-        gives(lines[17 * at + 1 + register], register, set.expected[register])
-      }
-    }
-  }
+  claim succeeds == is_policy(text)
+  claim if succeeds { are_sets_of(text, result) }
+  claim if fails NoSets(_) { rows_of(text.line_list()).size == 0 }
 
   lines = significant_lines(text)
   if lines.is_empty() { fail NoSets {} }
 
   var sets = List<RegisterSet>()
-  for chunk in lines.chunks(lines_per_set) { sets.push(parse_set(chunk[0], chunk[1..])) }
+  spec rows = rows_of(text.line_list())
+  for at in 0..lines.size.ceil_div(lines_per_set) {
+    invariant sets.size == at and 17 * at <= rows.size
+    invariant every done in 0..at { is_set(rows_of_set(rows, done)) }
+    invariant every done, set in sets { spells(rows_of_set(rows, done), set) }
+
+    chunk = lines[at * lines_per_set..].first_items(lines_per_set)
+    prove [chunk[0].words] + chunk[1..].map(entry => entry.words) == rows_of_set(rows, at)
+    sets.push(parse_set(chunk[0], chunk[1..]))
+  }
 
   sets
 }

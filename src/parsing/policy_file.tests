@@ -43,6 +43,25 @@ test "a bad line is rejected with its number" {
   expect parse(with_line(line_number, line)) fails InvalidLine { line_number, problem }
 }
 
+test "comments and blank lines count toward a bad line's number" (is_comment: List<Bool>) {
+  skipped = is_comment.map(comment => if comment { " #set old\n" } else { "\t\n" }).join("")
+  text = skipped + set_lines().join("\n") + "\n" + skipped + with_line(5, "3")
+  expect parse(text) fails InvalidLine {
+    line_number: 2 * is_comment.size + 22,
+    problem: :bad_entry,
+  }
+}
+
+test "a long policy is read to its last line" {
+  earlier = "{set_lines().join("\n")}\n".repeat(200)
+  sets = parse(earlier + with_line(1, "set last"))
+  expect sets.size == 201 and sets[200].name == "last"
+  expect parse(earlier + with_line(17, "15")) fails InvalidLine {
+    line_number: 3417,
+    problem: :bad_entry,
+  }
+}
+
 test "losing a line doesn't loosen a set" {
   var lines = set_lines() + set_lines()
   _ = lines.remove(each(0..34))

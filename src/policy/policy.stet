@@ -12,7 +12,19 @@ pub type RegisterSet { pub readonly name: SetName, pub readonly expected: Expect
   // No set accepts every boot.
   claim any value in @expected { value is not none }
 
-fn is_word(text: Str) -> Bool {
+pub fn is_word(text: Str) -> Bool {
+  claim if text.size > 0 and every byte in text.bytes { '!' <= byte <= '~' } { result }
+  claim if result {
+    text.size > 0 and every byte in text.bytes { byte > ' ' }
+  }
+
+  prove every at in 0..text.size {
+    if text.bytes[at] <= ' ' { utf8_chars(text).has(text.bytes[at]) }
+  } by {
+    utf8_chars_cut(text, at)
+    prove utf8_chars(text.bytes[at..])[0] == text.bytes[at]
+  }
+
   not text.is_empty() and not text.chars.any(char => char.is_space() or char.is_unsafe_to_print())
 }
 
