@@ -2,10 +2,12 @@
 must wipe memory
 must only panic explicitly
 
+part terms
+
 import cli
 import io
 import policy { RegisterSet, SetName }
-import release { has_read }
+import release { has_read, has_read_failed }
 import replay { Event, Register }
 import system
 import parsing/fields { InvalidLine }
@@ -46,6 +48,11 @@ fn invalid_line(path: Path, invalid: InvalidLine) -> Failure {
 }
 
 fn read_file(path: Path) -> List<u8> {
+  claim if succeeds { has_read(path, result) }
+  claim if fails failure {
+    failure is :bad_input(message) and is_read_error(path, message)
+  }
+
   claim before io.reader(opened) { opened == path }
   claim never uses files except [io.reader, io.Reader.read_all]
 
@@ -53,10 +60,20 @@ fn read_file(path: Path) -> List<u8> {
 }
 
 fn read_log(path: Path) -> List<Event> {
+  claim if succeeds { has_read_log(path, result) }
+  claim if fails failure {
+    failure is :bad_input(message) and is_log_error(path, message)
+  }
+
   log_file.parse(read_file(path)) catch InvalidLine(invalid) { fail invalid_line(path, invalid) }
 }
 
 fn read_policy(path: Path) -> List<RegisterSet> {
+  claim if succeeds { has_read_policy(path, result) }
+  claim if fails failure {
+    failure is :bad_input(message) and is_policy_error(path, message)
+  }
+
   text = read_file(path)
   policy_file.parse(text) catch e {
     fail match e {
@@ -93,49 +110,22 @@ fn explain_departure(log: [Event], options: ReleaseOptions) -> List<Text> {
   }
 }
 
-// Whether the log replays to every value that one of the sets gives.
-spec fn replays_to_a_set(log: [Event], sets: [RegisterSet]) -> Bool {
-  any set in sets {
-    every register: Register {
-      if set.expected[register] is some(value) { value[..] == replay.value_after(log, register) }
-    }
-  }
-}
-
-// Whether the named log and policy have been read, and were found to match, or not to.
-spec fn has_read_boot(options: ReleaseOptions, is_match: Bool) -> Bool {
-  any read_log(log_path) returned log {
-    any read_policy(policy_path) returned sets {
-      log_path == options.log.path()
-        and policy_path == options.policy.path()
-        and replays_to_a_set(log, sets) == is_match
-    }
-  }
-}
-
-// Whether this only puts into words how `load` or `deliver` failed, and adds nothing of the secret.
-spec fn words_release_error(failure: Failure, secret: Path) -> Bool {
-  match failure {
-    :refused(_) => false
-    :bad_input(message) => (release.load failed release.EmptySecret(_)
-        and message == "{secret.display()}: the secret is empty")
-      or any release.load(_) failed cause {
-        cause is io.Error(error) and message == error.unquoted()
-      }
-    :write_failed(message) => (release.deliver failed release.NotAPipe(_)
-        and message == "standard output has to be a pipe to the unlocker")
-      or any release.deliver(_, _) failed cause {
-        cause is io.Error(error) and message == "couldn't write the secret: {error.unquoted()}"
-      }
-  }
-}
-
 // With no port for messages here, all that can be reported is the failure.
 fn release_secret(options: ReleaseOptions) uses files.read, Stdin, Stdout.write_unbuffered {
   // The secret isn't written, or even read, until the boot has matched.
-  claim before release.load(_) { has_read_boot(options, is_match: true) }
+  claim before release.load(path) {
+    path == options.secret.path() and has_read_boot(options, is_match: true)
+  }
+
   claim before release.deliver(_, _) { has_read_boot(options, is_match: true) }
+
+  // A boot that matches gets the secret, unless a file or the output is at fault.
   claim if fails Failure.refused(_) { has_read_boot(options, is_match: false) }
+  claim if fails Failure.bad_input(message) {
+    is_input_error(options, message) or release.load failed _
+  }
+
+  claim if fails Failure.write_failed(_) { release.deliver failed _ }
 
   // The output is the bytes of the secret's file, once, and nothing else.
   claim before io.write_stdout(bytes) { has_read(options.secret.path(), bytes) }

@@ -176,6 +176,15 @@ test "a missing input releases nothing" with scenarios {
   })
 }
 
+test "an input that opens but can't be read releases nothing" with scenarios {
+  file = each("boot.log", "policy", "key")
+  with_tool(() => {
+    remove_file(file)
+    main_host().run_function(() => io.make_folders("./{file}"))
+    expect run_command(release_command) == bad_input("{file}: it's a folder")
+  })
+}
+
 test "the secret isn't written unless the output is known to be a pipe" with scenarios {
   with_tool(() => {
     main_host().run_function(() => io.remove("/dev/stdout"))

@@ -17,10 +17,11 @@ spec fn is_event(line: [u8]) -> Bool {
     and codec.is_hex(words[2])
 }
 
-// Whether this line gives the event's register and digest.
+// Whether this line gives the event's stage, register and digest.
 spec fn spells(line: [u8], event: Event) -> Bool {
   words = line.word_list()
   words.size == 3
+    and event.stage == words[0].utf8_lossy()
     and words[1].parse_digits(10) is some(register)
     and register == event.register
     and codec.hex_decoded(words[2]) is some(digest)
@@ -40,6 +41,18 @@ spec fn are_events_of(lines: [List<u8>], events: [Event]) -> Bool {
   event.line_number == lines.size
     and spells(line, event)
     and are_events_of(earlier, events[..events.size - 1])
+}
+
+// Whether the text is a valid log, and these are its events.
+pub spec fn is_log_of(text: [u8], events: [Event]) -> Bool {
+  are_valid(text.line_list()) and are_events_of(text.line_list(), events)
+}
+
+pub spec fn is_first_bad_line(text: [u8], line_number: Int) -> Bool {
+  lines = text.line_list()
+  1 <= line_number <= lines.size
+    and are_valid(lines[..line_number - 1])
+    and not are_valid(lines[..line_number])
 }
 
 // Returns none for a blank line.
@@ -66,15 +79,8 @@ fn parse_line(line: [u8], line_number: Int) -> Event? {
 
 pub fn parse(text: [u8]) -> List<Event> fails InvalidLine {
   claim succeeds == are_valid(text.line_list())
-  claim if succeeds { are_events_of(text.line_list(), result) }
-
-  // A failure names the first line that isn't valid.
-  claim if fails InvalidLine(invalid) {
-    lines = text.line_list()
-    1 <= invalid.line_number <= lines.size
-      and are_valid(lines[..invalid.line_number - 1])
-      and not are_valid(lines[..invalid.line_number])
-  }
+  claim if succeeds { is_log_of(text, result) }
+  claim if fails InvalidLine(invalid) { is_first_bad_line(text, invalid.line_number) }
 
   var events = List<Event>()
   for at, line in text.lines() {

@@ -1,0 +1,86 @@
+// The terms in which main's claims are stated. Each leads back to the bytes that a file held.
+part of main
+
+// Whether the file has been read, and is a log of just these events.
+spec fn has_read_log(path: Path, events: [Event]) -> Bool {
+  any read_file(_) returned text { has_read(path, text) and log_file.is_log_of(text, events) }
+}
+
+// Whether the file has been read, and is a policy of just these sets.
+spec fn has_read_policy(path: Path, sets: [RegisterSet]) -> Bool {
+  any read_file(_) returned text {
+    has_read(path, text) and policy_file.is_policy(text) and policy_file.are_sets_of(text, sets)
+  }
+}
+
+// Whether the log replays to every value that one of the sets gives.
+spec fn replays_to_a_set(log: [Event], sets: [RegisterSet]) -> Bool {
+  any set in sets {
+    every register: Register {
+      if set.expected[register] is some(value) { value[..] == replay.value_after(log, register) }
+    }
+  }
+}
+
+// Whether the named log and policy have been read, and were found to match, or not to.
+spec fn has_read_boot(options: ReleaseOptions, is_match: Bool) -> Bool {
+  any read_log(_) returned log {
+    any read_policy(_) returned sets {
+      has_read_log(options.log.path(), log)
+        and has_read_policy(options.policy.path(), sets)
+        and replays_to_a_set(log, sets) == is_match
+    }
+  }
+}
+
+// Whether the system couldn't read the file, and the message says why.
+spec fn is_read_error(path: Path, message: Str) -> Bool {
+  (any io.reader(_) failed error { has_read_failed(path, error) and message == error.unquoted() })
+    or any io.Reader.read_all(_) failed error {
+      has_read_failed(path, error) and message == error.unquoted()
+    }
+}
+
+// Whether the log couldn't be read, or the message gives the number of its first bad line.
+spec fn is_log_error(path: Path, message: Str) -> Bool {
+  is_read_error(path, message) or any log_file.parse(text) failed invalid {
+    has_read(path, text)
+      and log_file.is_first_bad_line(text, invalid.line_number)
+      and message == "{path.display()}: line {invalid.line_number}: {invalid.problem.message}"
+  }
+}
+
+spec fn is_policy_error(path: Path, message: Str) -> Bool {
+  is_read_error(path, message)
+    or any read_file(_) returned text { has_read(path, text) and not policy_file.is_policy(text) }
+}
+
+// Whether the input was found to be the secret's file, or the system couldn't tell.
+spec fn may_be_secret(input: Path, secret: Path) -> Bool {
+  io.is_same_file(input, secret) returned true or io.is_same_file(input, secret) failed _
+}
+
+// Whether something is really wrong with the log's file or the policy's.
+spec fn is_input_error(options: ReleaseOptions, message: Str) -> Bool {
+  is_log_error(options.log.path(), message)
+    or is_policy_error(options.policy.path(), message)
+    or may_be_secret(options.log.path(), options.secret.path())
+    or may_be_secret(options.policy.path(), options.secret.path())
+}
+
+// Whether this only puts into words how `load` or `deliver` failed, and adds nothing of the secret.
+spec fn words_release_error(failure: Failure, secret: Path) -> Bool {
+  match failure {
+    :refused(_) => false
+    :bad_input(message) => (release.load failed release.EmptySecret(_)
+        and message == "{secret.display()}: the secret is empty")
+      or any release.load(_) failed cause {
+        cause is io.Error(error) and message == error.unquoted()
+      }
+    :write_failed(message) => (release.deliver failed release.NotAPipe(_)
+        and message == "standard output has to be a pipe to the unlocker")
+      or any release.deliver(_, _) failed cause {
+        cause is io.Error(error) and message == "couldn't write the secret: {error.unquoted()}"
+      }
+  }
+}
