@@ -102,6 +102,8 @@ fn check_is_not_secret(input: Path, secret: Path) {
 
 // A reference that can't be read is noted, so that the rest of the report still appears.
 fn explain_departure(log: [Event], options: ReleaseOptions) -> List<Text> {
+  claim succeeds and compares_with_reference(result, log, options)
+
   {
     check_is_not_secret(options.reference.path(), options.secret.path())
     report.departure(log, read_log(options.reference.path()))
@@ -126,6 +128,20 @@ fn release_secret(options: ReleaseOptions) uses files.read, Stdin, Stdout.write_
   }
 
   claim if fails Failure.write_failed(_) { release.deliver failed _ }
+
+  // A refusal is about the boot that was judged, and the reference that was named.
+  claim if fails Failure.refused(lines) { is_report_of_boot(lines, options) }
+
+  // Each input is read once, since a pipe is empty the second time. The reference can't stop a
+  // boot that matches, since it isn't read then.
+  claim before read_file(path) {
+    match read_file.calls.size {
+      0 => path == options.log.path()
+      1 => path == options.policy.path()
+      2 => path == options.reference.path() and policy.approve returned none
+      else => false
+    }
+  }
 
   // The output is the bytes of the secret's file, once, and nothing else.
   claim before io.write_stdout(bytes) { has_read(options.secret.path(), bytes) }

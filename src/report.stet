@@ -3,13 +3,42 @@ import codec
 import policy { RegisterSet }
 import printf
 import replay { Event, Registers }
-import replay/divergence { first_divergence }
+import replay/divergence { agree_throughout, first_divergence, is_first_divergence }
+
+// What the report says of a register that differs from the set.
+spec fn register_lines(set: RegisterSet, registers: Registers, register: Int) -> List<Text> {
+  expected = set.expected.get(register) else return []
+  value = expected else return []
+  [
+    "  register {register} differs",
+    "    expected {codec.hex_of(value)}",
+    "    actual   {codec.hex_of(registers[register])}",
+  ]
+}
+
+spec fn set_lines(set: RegisterSet, registers: Registers) -> List<Text> {
+  ["set {set.name}:"] + policy.differing(set, registers)
+    .flat_map(register => register_lines(set, registers, register))
+}
+
+pub spec fn policy_lines(sets: [RegisterSet], registers: Registers) -> List<Text> {
+  sets.flat_map(set => set_lines(set, registers))
+}
 
 pub fn differing_registers(sets: [RegisterSet], registers: Registers) -> List<Text> {
+  claim result == policy_lines(sets, registers)
+
   var lines = List<Text>()
-  for set in sets {
+  for at, set in sets {
+    invariant lines == policy_lines(sets[..at], registers)
+
     lines.push("set {set.name}:")
-    for difference in set.differences(registers) {
+    spec heading = lines
+    for done, difference in set.differences(registers) {
+      invariant lines
+        == heading + policy.differing(set, registers)[..done]
+          .flat_map(register => register_lines(set, registers, register))
+
       lines.push("  register {difference.register} differs")
       lines.push("    expected {codec.hex(difference.expected)}")
       lines.push("    actual   {codec.hex(difference.actual)}")
@@ -19,7 +48,31 @@ pub fn differing_registers(sets: [RegisterSet], registers: Registers) -> List<Te
   lines
 }
 
+// Whether the line shows the event at this position, or says that there's none.
+spec fn shows_event(line: Str, label: Str, events: [Event], at: Int) -> Bool {
+  event = events.get(at) else return line == "{label}has no more events"
+  stage = printf.replace_control_chars(event.stage)
+  line == "{label}line {event.line_number}: {stage} {event.register} {codec.hex_of(event.digest)}"
+}
+
+// Whether the lines show the earliest event that differs, or rightly say that none does.
+pub spec fn shows_departure(lines: [Text], log: [Event], reference: [Event]) -> Bool {
+  if agree_throughout(log, reference) {
+    return lines
+      == ["the log has the same events as the reference, which the policy doesn't accept"]
+  }
+
+  lines.size == 3 and any at in 0..max(log.size, reference.size) {
+    is_first_divergence(log, reference, at)
+      and lines[0] == "the log first departs from the reference at event {at + 1}:"
+      and shows_event(lines[1], "  log        ", log, at)
+      and shows_event(lines[2], "  reference  ", reference, at)
+  }
+}
+
 pub fn departure(log: [Event], reference: [Event]) -> List<Text> {
+  claim shows_departure(result, log, reference)
+
   at = first_divergence(log, reference)
     else return ["the log has the same events as the reference, which the policy doesn't accept"]
   [

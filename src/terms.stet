@@ -68,6 +68,39 @@ spec fn is_input_error(options: ReleaseOptions, message: Str) -> Bool {
     or may_be_secret(options.policy.path(), options.secret.path())
 }
 
+// Whether the lines say where this log departs from the reference, or why that can't be told.
+spec fn compares_with_reference(lines: [Text], log: [Event], options: ReleaseOptions) -> Bool {
+  path = options.reference.path()
+  (any read_log(_) returned reference {
+    has_read_log(path, reference) and report.shows_departure(lines, log, reference)
+  })
+    or (any read_log(_) failed failure {
+      failure is :bad_input(message)
+        and is_log_error(path, message)
+        and lines == ["the reference can't be compared: {message}"]
+    })
+    or (may_be_secret(path, options.secret.path())
+      and lines.size == 1
+      and lines[0].starts_with("the reference can't be compared: "))
+}
+
+// Whether the lines list the registers of the named log that differ from each set of the named
+// policy, and then compare that same log with the reference.
+spec fn is_report_of_boot(lines: [Text], options: ReleaseOptions) -> Bool {
+  any replay.registers_after(log) returned registers {
+    any read_policy(_) returned sets {
+      listed = report.policy_lines(sets, registers)
+      has_read_log(options.log.path(), log)
+        and has_read_policy(options.policy.path(), sets)
+        and (every register: Register {
+          registers[register][..] == replay.value_after(log, register)
+        })
+        and listed.is_prefix_of(lines)
+        and compares_with_reference(lines[listed.size..], log, options)
+    }
+  }
+}
+
 // Whether this only puts into words how `load` or `deliver` failed, and adds nothing of the secret.
 spec fn words_release_error(failure: Failure, secret: Path) -> Bool {
   match failure {

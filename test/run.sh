@@ -61,6 +61,14 @@ cmp /dev/null received
 expect_text err 'register 4 differs'
 expect_text err 'departs from the reference at event 2'
 
+# A pipe can only be read once, so each input that comes through one gives the same report.
+mv err report
+for piped in bad.log policy good.log; do
+  arguments=$(echo "--log bad.log --policy policy --reference good.log" | sed "s| $piped| /dev/stdin|")
+  cat "$piped" | expect_exit 1 "$PROGRAM" release $arguments --secret key
+  cmp report err
+done
+
 # A disk key is usually 32 bytes.
 digest key | head -c 32 > key
 expect_exit 0 release_to_pipe good.log

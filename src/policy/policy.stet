@@ -51,6 +51,12 @@ pub spec fn matches(set: RegisterSet, registers: Registers) -> Bool {
   }
 }
 
+// The registers that don't have the set's value, in order.
+pub spec fn differing(set: RegisterSet, registers: Registers) -> List<Int> {
+  range_list(0, 16)
+    .filter(register => set.expected[register] is some(value) and registers[register] != value)
+}
+
 pub data Difference { register: Register, expected: Digest, actual: Digest }
 
 pub fn RegisterSet.differences(self, registers: Registers) -> List<Difference> {
@@ -65,6 +71,9 @@ pub fn RegisterSet.differences(self, registers: Registers) -> List<Difference> {
       any difference in result { difference.register == register }
     }
   }
+
+  // Each is listed once, in order.
+  claim result.map(difference => Int(difference.register)) == differing(self, registers)
 
   var differences = List<Difference>()
   for register, actual in registers {

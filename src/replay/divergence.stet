@@ -11,13 +11,21 @@ spec fn agree_at(log: [Event], reference: [Event], at: Int) -> Bool {
     and log[at].digest == reference[at].digest
 }
 
+pub spec fn is_first_divergence(log: [Event], reference: [Event], first: Int) -> Bool {
+  0 <= first < max(log.size, reference.size)
+    and not agree_at(log, reference, first)
+    and every at in 0..first { agree_at(log, reference, at) }
+}
+
+pub spec fn agree_throughout(log: [Event], reference: [Event]) -> Bool {
+  every at in 0..max(log.size, reference.size) { agree_at(log, reference, at) }
+}
+
 // Returns the position of the earliest event that differs, or that only one of the logs has.
 pub fn first_divergence(log: [Event], reference: [Event]) -> Size? {
   claim match result {
-    some(first) => first < max(log.size, reference.size)
-      and not agree_at(log, reference, first)
-      and every at in 0..first { agree_at(log, reference, at) }
-    none => every at in 0..max(log.size, reference.size) { agree_at(log, reference, at) }
+    some(first) => is_first_divergence(log, reference, first)
+    none => agree_throughout(log, reference)
   }
 
   for at, event in log {
