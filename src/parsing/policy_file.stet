@@ -2,6 +2,8 @@
 // each register in order. All sixteen are required so that losing a line can't loosen a policy.
 pub module
 
+part proofs/round_trip
+
 import codec
 import policy { Expected, RegisterSet, SetName, is_word }
 import replay { Digest, Register, register_count }
@@ -159,11 +161,32 @@ pub fn parse(text: [u8]) -> List<RegisterSet> fails InvalidLine | NoSets {
 
 // A policy with several sets is their texts, one after another.
 pub fn format(set: RegisterSet) -> Text {
+  claim is_policy(result) and are_sets_of(result, [set])
+
   var text = "set {set.name}\n"
+  proof one_more_row([], "set", set.name)
+  prove text.bytes == "set".bytes + [' '] + set.name.bytes + ['\n']
   for register, expected in set.expected {
+    spec rows = rows_of(text.bytes.line_list())
+
+    invariant has_whole_lines(text) and rows.size == 1 + register
+    invariant rows[0] == ["set".bytes, set.name.bytes]
+    invariant every done in 0..register { gives(rows[1 + done], done, set.expected[done]) }
+
     value = if expected is some(digest) { codec.hex(digest) } else { "any" }
+    proof number_reads_back(register, 0)
+    prove is_one_word(value)
+    prove is_one_word(decimal(register))
+    prove gives([decimal(register), value.bytes], register, expected)
+    proof one_more_row(text, decimal(register), value)
+    spec before = text.bytes
     text.add("{register} {value}\n")
+    prove text.bytes == before + (decimal(register) + [' '] + value.bytes + ['\n'])
   }
 
+  spec rows = rows_of(text.bytes.line_list())
+  prove rows_of_set(rows, 0) == rows
+  prove spells(rows, set) by { unfold spells(rows, set) }
+  proof spelled_set_is_valid(rows, set)
   text
 }
