@@ -8,7 +8,7 @@ import cli
 import io
 import policy { RegisterSet, SetName }
 import release { has_read, has_read_failed }
-import replay { Event, Register }
+import replay { Event, Register, Registers }
 import system
 import parsing/fields { InvalidLine }
 import parsing/log_file
@@ -177,7 +177,47 @@ fn release_secret(options: ReleaseOptions) uses files.read, Stdin, Stdout.write_
   }
 }
 
-fn print_policy(log: Path, name: SetName) {
+fn policy_for(boot: [Event], name: SetName) -> Text {
+  claim accepts_only(result, name, boot)
+
+  trusted = replay.registers_after(boot)
+  set = RegisterSet.exactly(name, trusted)
+  text = policy_file.format(set)
+  prove every registers: Registers { replays_to(boot, registers) == (registers == trusted) }
+  prove every sets: List<RegisterSet> {
+    if policy_file.are_sets_of(text, sets) { sets == [set] }
+  } by {
+    policy_file.has_one_reading(text, sets, [set])
+  }
+
+  text
+}
+
+fn print_policy(log: Path, name: SetName) uses files.read, Stdin, Stdout.write_unbuffered {
+  // It prints a policy for the log's boot, once, and nothing else.
+  claim before io.write_stdout(text) {
+    any read_log(_) returned events {
+      has_read_log(log, events) and events.size > 0 and accepts_only(text, name, events)
+    }
+  }
+
+  claim io.write_stdout.calls.size <= 1
+  claim if succeeds { io.write_stdout returned _ }
+  claim never uses Stdout except [io.write_stdout]
+
+  // Any valid log that has an event gets a policy, unless the output is at fault.
+  claim if fails failure {
+    match failure {
+      :refused(_) => false
+      :bad_input(message) => is_log_error(log, message) or has_read_log(log, [])
+      :write_failed(_) => io.write_stdout failed _
+    }
+  }
+
+  // It reads only the log, and only once.
+  claim before read_file(path) { path == log and read_file never called }
+  claim never uses files except [read_file]
+
   events = read_log(log)
   if events.is_empty() {
     fail Failure.bad_input(
@@ -185,8 +225,7 @@ fn print_policy(log: Path, name: SetName) {
     )
   }
 
-  set = RegisterSet.exactly(name, replay.registers_after(events))
-  io.write_stdout(policy_file.format(set)) catch e {
+  io.write_stdout(policy_for(events, name)) catch e {
     fail Failure.write_failed("couldn't write the policy: {e.unquoted()}")
   }
 }

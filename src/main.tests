@@ -291,6 +291,10 @@ fn Measurement.digest(self) -> Text {
 
 fn Measurement.line(self, stage: Str) -> Text { "{stage} {@slot.index} {@digest()}" }
 
+fn model_log(boot: Boot, stage: Str) -> Text {
+  boot.measurements.map(item => item.line(stage)).join("\n")
+}
+
 fn model_value(boot: Boot, slot: Slot) -> Text {
   var value = zeros
   for measurement in boot.measurements.filter(measurement => measurement.slot == slot) {
@@ -347,12 +351,30 @@ fn model_outcome(boot: Boot, trusted: [Boot], reference: Boot) -> CommandResult 
   )
 }
 
+test "a computed policy accepts the boots with the trusted registers, and no others" (
+  first: Measurement,
+  trusted: Boot,
+  other: Boot,
+) with scenarios {
+  boots = [trusted, other].map(boot => Boot { ..boot, measurements: [first] + boot.measurements })
+  with_tool(() => {
+    write_file("good.log", model_log(boots[0], "known"))
+    write_file("policy", run_command("policy good.log").stdout)
+    for boot in boots {
+      write_file("boot.log", model_log(boot, "booted"))
+      is_same = Slot.all.all(slot => model_value(boot, slot) == model_value(boots[0], slot))
+      outcome = run_command(release_command)
+      expect (outcome.exit_code, outcome.stdout) == if is_same { (0, disk_secret) } else { (1, "") }
+    }
+  })
+}
+
 test "a release agrees with a simple model" (boot: Boot, reference: Boot, others: List<Boot>)
     with scenarios {
   trusted = [reference] + (others + [boot]).filter(other => other.is_trusted)
   with_tool(() => {
-    write_file("boot.log", boot.measurements.map(item => item.line("booted")).join("\n"))
-    write_file("good.log", reference.measurements.map(item => item.line("known")).join("\n"))
+    write_file("boot.log", model_log(boot, "booted"))
+    write_file("good.log", model_log(reference, "known"))
     write_file("policy", trusted.map(set => model_set(set)).join(""))
     expect run_command(release_command) == model_outcome(boot, trusted, reference)
   })

@@ -13,6 +13,10 @@ spec fn has_read_policy(path: Path, sets: [RegisterSet]) -> Bool {
   }
 }
 
+spec fn replays_to(log: [Event], registers: Registers) -> Bool {
+  every register: Register { registers[register][..] == replay.value_after(log, register) }
+}
+
 // Whether the log replays to every value that one of the sets gives.
 spec fn replays_to_a_set(log: [Event], sets: [RegisterSet]) -> Bool {
   any set in sets {
@@ -92,9 +96,7 @@ spec fn is_report_of_boot(lines: [Text], options: ReleaseOptions) -> Bool {
       listed = report.policy_lines(sets, registers)
       has_read_log(options.log.path(), log)
         and has_read_policy(options.policy.path(), sets)
-        and (every register: Register {
-          registers[register][..] == replay.value_after(log, register)
-        })
+        and replays_to(log, registers)
         and listed.is_prefix_of(lines)
         and compares_with_reference(lines[listed.size..], log, options)
     }
@@ -115,5 +117,17 @@ spec fn words_release_error(failure: Failure, secret: Path) -> Bool {
       or any release.deliver(_, _) failed cause {
         cause is io.Error(error) and message == "couldn't write the secret: {error.unquoted()}"
       }
+  }
+}
+
+// Whether the text reads as one set of this name, which matches this boot's registers and no
+// others.
+spec fn accepts_only(text: [u8], name: SetName, boot: [Event]) -> Bool {
+  policy_file.is_policy(text) and every sets: List<RegisterSet> {
+    if policy_file.are_sets_of(text, sets) {
+      sets.size == 1 and sets[0].name == name and every registers: Registers {
+        policy.matches(sets[0], registers) == replays_to(boot, registers)
+      }
+    }
   }
 }

@@ -73,6 +73,17 @@ pub spec fn are_sets_of(text: [u8], sets: [RegisterSet]) -> Bool {
   rows.size == 17 * sets.size and every at, set in sets { spells(rows_of_set(rows, at), set) }
 }
 
+// So a claim about some reading of a policy is about the one that `parse` gives.
+pub proof fn has_one_reading(text: [u8], first: [RegisterSet], second: [RegisterSet]) {
+  require are_sets_of(text, first), are_sets_of(text, second)
+  claim first == second
+
+  rows = rows_of(text.line_list())
+  prove every at in 0..first.size { first[at] == second[at] } by {
+    spells_one_set(rows_of_set(rows, at), first[at], second[at])
+  }
+}
+
 // A line that's neither blank nor a comment.
 data Line { number: Int, words: List<[u8]> }
 

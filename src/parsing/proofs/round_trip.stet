@@ -62,3 +62,12 @@ proof fn spelled_set_is_valid(rows: [Row], set: RegisterSet) {
     if set.expected[register] is not none { rows[1 + register].last() != some("any".bytes) }
   }
 }
+
+proof fn spells_one_set(rows: [Row], first: RegisterSet, second: RegisterSet) {
+  require spells(rows, first), spells(rows, second)
+  claim first == second
+
+  unfold spells(rows, first)
+  unfold spells(rows, second)
+  prove every register: Register { first.expected[register] == second.expected[register] }
+}
