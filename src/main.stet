@@ -231,6 +231,15 @@ fn print_policy(log: Path, name: SetName) uses files.read, Stdin, Stdout.write_u
 }
 
 fn run(command: Command) {
+  claim before release_secret(options) { identical(command, :release(options)) }
+  claim before print_policy(path, name) {
+    command is :policy(log, options) and path == log.path() and name == options.name
+  }
+
+  claim release_secret.calls.size + print_policy.calls.size <= 1
+  claim if succeeds { release_secret returned _ or print_policy returned _ }
+  claim if fails failure { release_secret failed failure or print_policy failed failure }
+
   match command {
     :release(options) => release_secret(options)
     :policy(log, options) => print_policy(log.path(), options.name)
@@ -248,6 +257,33 @@ fn report_refusal(lines: [Text]) -> u8 {
 }
 
 fn main() -> u8 {
+  // It runs the command that was given, once, and prints nothing besides but help or the failure.
+  claim before run(command) {
+    run never called and any cli.read<Command>(_) returned given { identical(given, command) }
+  }
+
+  claim run called or cli.read<Command> failed _
+  claim never uses Stdout except [cli.read, cli.report, run]
+  claim never uses Log except [cli.read, cli.report, report_error, report_refusal]
+  claim before report_refusal(lines) {
+    any run(_) failed failure { failure is :refused(given) and given == lines }
+  }
+
+  claim before report_error(_, message) {
+    any run(_) failed failure {
+      failure is :bad_input(given) | :write_failed(given) and given == message
+    }
+  }
+
+  claim every run(_) returned _ { result == 0 }
+  claim after run(_) failed failure {
+    match failure {
+      :refused(lines) => result == 1 and io.print_error(lines.join("\n")) called
+      :bad_input(_) => result == 2 and report_error called
+      :write_failed(_) => result == 3 and report_error called
+    }
+  }
+
   command = cli.read<Command>("bootgate") catch e { return cli.report(e) }
   run(command) catch failure {
     return match failure {
