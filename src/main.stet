@@ -53,7 +53,7 @@ fn read_file(path: Path) -> List<u8> {
     failure is :bad_input(message) and is_read_error(path, message)
   }
 
-  claim before io.reader(opened) { opened == path }
+  claim before io.reader(opened) { opened == path and io.reader never called }
   claim never uses files except [io.reader, io.Reader.read_all]
 
   io.reader(path).read_all() catch e { fail Failure.bad_input(e.unquoted()) }
@@ -116,7 +116,9 @@ fn explain_departure(log: [Event], options: ReleaseOptions) -> List<Text> {
 fn release_secret(options: ReleaseOptions) uses files.read, Stdin, Stdout.write_unbuffered {
   // The secret isn't written, or even read, until the boot has matched.
   claim before release.load(path) {
-    path == options.secret.path() and has_read_boot(options, is_match: true)
+    path == options.secret.path()
+      and has_read_boot(options, is_match: true)
+      and release.load never called
   }
 
   claim before release.deliver(_, _) { has_read_boot(options, is_match: true) }

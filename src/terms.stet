@@ -45,18 +45,27 @@ spec fn is_read_error(path: Path, message: Str) -> Bool {
     }
 }
 
+spec fn names_line(message: Str, path: Path, invalid: InvalidLine) -> Bool {
+  message == "{path.display()}: line {invalid.line_number}: {invalid.problem.message}"
+}
+
 // Whether the log couldn't be read, or the message gives the number of its first bad line.
 spec fn is_log_error(path: Path, message: Str) -> Bool {
   is_read_error(path, message) or any log_file.parse(text) failed invalid {
     has_read(path, text)
       and log_file.is_first_bad_line(text, invalid.line_number)
-      and message == "{path.display()}: line {invalid.line_number}: {invalid.problem.message}"
+      and names_line(message, path, invalid)
   }
 }
 
+// Whether the policy couldn't be read, or isn't valid and the message quotes none of it.
 spec fn is_policy_error(path: Path, message: Str) -> Bool {
-  is_read_error(path, message)
-    or any read_file(_) returned text { has_read(path, text) and not policy_file.is_policy(text) }
+  is_read_error(path, message) or any read_file(_) returned text {
+    has_read(path, text)
+      and not policy_file.is_policy(text)
+      and (message == "{path.display()}: no policy sets"
+        or any invalid: InvalidLine { names_line(message, path, invalid) })
+  }
 }
 
 // Whether the input was found to be the secret's file, or the system couldn't tell.

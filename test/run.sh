@@ -54,6 +54,9 @@ cmp /dev/null err
 
 release good.log | cmp key -
 cat good.log | release /dev/stdin | cmp key -
+cat key |
+  "$PROGRAM" release --log good.log --policy policy --reference good.log --secret /dev/stdin |
+  cmp key -
 
 sed "s/$(digest loader)/$(digest rootkit)/" good.log > bad.log
 expect_exit 1 release_to_pipe bad.log
@@ -63,8 +66,9 @@ expect_text err 'departs from the reference at event 2'
 
 # A pipe can only be read once, so each input that comes through one gives the same report.
 mv err report
+inputs='--log bad.log --policy policy --reference good.log'
 for piped in bad.log policy good.log; do
-  arguments=$(echo "--log bad.log --policy policy --reference good.log" | sed "s| $piped| /dev/stdin|")
+  arguments=$(echo "$inputs" | sed "s| $piped| /dev/stdin|")
   cat "$piped" | expect_exit 1 "$PROGRAM" release $arguments --secret key
   cmp report err
 done

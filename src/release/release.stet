@@ -38,6 +38,10 @@ pub fn load(path: Path) -> Secret fails io.Error | EmptySecret {
   claim if fails EmptySecret(_) { has_read(path, []) }
   claim if succeeds { not has_read(path, []) }
 
+  // The file is read once, since it may be a pipe.
+  claim before io.reader(opened) { opened == path and io.reader never called }
+  claim never uses files except [io.reader, io.Reader.read_all]
+
   bytes = io.reader(path).read_all()
 
   // To the unlocker, an empty secret would look just like a refusal.
