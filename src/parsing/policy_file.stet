@@ -176,7 +176,6 @@ pub fn format(set: RegisterSet) -> Text {
 
   var text = "set {set.name}\n"
   proof one_more_row([], "set", set.name)
-  prove text.bytes == "set".bytes + [' '] + set.name.bytes + ['\n']
   for register, expected in set.expected {
     spec rows = rows_of(text.bytes.line_list())
 
@@ -185,18 +184,11 @@ pub fn format(set: RegisterSet) -> Text {
     invariant every done in 0..register { gives(rows[1 + done], done, set.expected[done]) }
 
     value = if expected is some(digest) { codec.hex(digest) } else { "any" }
-    proof number_reads_back(register, 0)
-    prove is_one_word(value)
-    prove is_one_word(decimal(register))
-    prove gives([decimal(register), value.bytes], register, expected)
     proof one_more_row(text, decimal(register), value)
-    spec before = text.bytes
     text.add("{register} {value}\n")
-    prove text.bytes == before + (decimal(register) + [' '] + value.bytes + ['\n'])
   }
 
   spec rows = rows_of(text.bytes.line_list())
-  prove rows_of_set(rows, 0) == rows
   prove spells(rows, set) by { unfold spells(rows, set) }
   proof spelled_set_is_valid(rows, set)
   text

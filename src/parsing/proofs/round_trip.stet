@@ -10,16 +10,6 @@ spec fn has_whole_lines(text: [u8]) -> Bool { text.size == 0 or text[text.size -
 proof fn two_words(first: [u8], second: [u8]) {
   require is_one_word(first), is_one_word(second)
   claim (first + [' '] + second).word_list() == [first, second]
-
-  line = first + [' '] + second
-  prove line.word_start(0) == 0
-  prove line.word_end(1) == first.size
-  rest = line[first.size..]
-  prove rest == [' '] + second
-  prove rest.word_start(0) == 1
-  prove rest.word_end(2) == rest.size
-  prove rest[rest.size..].word_list() == []
-  prove rest.word_list() == [second]
 }
 
 proof fn lines_join(text: [u8], more: [u8]) {
@@ -29,9 +19,6 @@ proof fn lines_join(text: [u8], more: [u8]) {
 
   if text.size > 0 {
     end = text.find_or_end('\n')
-    prove end < text.size
-    prove (text + more).find_or_end('\n') == end
-    prove (text + more)[end + 1..] == text[end + 1..] + more
     lines_join(text[end + 1..], more)
   }
 }
@@ -42,22 +29,14 @@ proof fn one_more_row(text: [u8], first: [u8], second: [u8]) {
   claim rows_of((text + (first + [' '] + second + ['\n'])).line_list())
     == rows_of(text.line_list()) + [[first, second]]
 
-  line = first + [' '] + second
-  prove (line + ['\n']).find_or_end('\n') == line.size
-  prove (line + ['\n']).line_list() == [line]
-  lines_join(text, line + ['\n'])
+  lines_join(text, first + [' '] + second + ['\n'])
   two_words(first, second)
-  prove rows_of([line]) == [[first, second]]
 }
 
 proof fn spelled_set_is_valid(rows: [Row], set: RegisterSet) {
   require spells(rows, set)
   claim is_set(rows)
 
-  unfold spells(rows, set)
-  unfold is_set(rows)
-  prove is_heading(rows[0])
-  prove every register: Register { is_entry(rows[1 + register], register) }
   prove every register: Register {
     if set.expected[register] is not none { rows[1 + register].last() != some("any".bytes) }
   }
@@ -66,8 +45,4 @@ proof fn spelled_set_is_valid(rows: [Row], set: RegisterSet) {
 proof fn spells_one_set(rows: [Row], first: RegisterSet, second: RegisterSet) {
   require spells(rows, first), spells(rows, second)
   claim first == second
-
-  unfold spells(rows, first)
-  unfold spells(rows, second)
-  prove every register: Register { first.expected[register] == second.expected[register] }
 }
