@@ -50,23 +50,43 @@ A **policy** has one or more sets. Each is a line `set NAME`, and then sixteen l
 register unchecked. Blank lines and lines that begin with `#` are skipped.
 
 ## How far it's checked
-**Proved**
-- The secret is loaded and written only after the log that was read replays to every value of one
-  set in the policy that was read. A boot is reported as not matching only if it matches no set.
+**Proved,** from the bytes that are read from the named files to the bytes that are written:
+- The secret is read and written only after the log replays to every value of one set in the policy.
+- A boot that matches a set gets the secret, unless a file can't be read or isn't valid, the log or
+  the policy is the secret's file, the secret is empty, or the output isn't a pipe or fails.
+- What a release writes is the bytes of the `--secret` file, once, and only after /dev/stdout was
+  found to be a pipe.
+- A release's reports and errors tell nothing about the secret, except that it's empty or the system
+  couldn't read or write it. No other input is read until it's found to be a different file.
 - Registers start as zeros, and each event extends only the register that it names.
-- A log parses exactly when all its lines are blank or valid events, and each event's register
-  and digest are kept, in order. Otherwise the first bad line is the one that's rejected.
-- An accepted policy's values are the ones that its lines give, and every set checks a register.
-  Skipping comments, and accepting every valid policy, are only tested.
-- The set that's computed from a trusted boot's registers matches those values and no others.
-- The registers found to differ are exactly those that do, and the divergence found is the earliest.
+- A log is accepted exactly when all its lines are blank or valid events, and every event is kept, in
+  order. Otherwise the error gives the number of the first bad line.
+- A policy is accepted exactly when it has the format above and each set checks a register. Every set
+  is kept, with the name and values that its lines give.
+- A refusal lists exactly the registers that differ from each set. It then shows the earliest event
+  at which that same log departs from the reference, or says that none does, or that the reference
+  couldn't be used. Each file is opened at most once for each option that names it, so it may be a
+  pipe.
+- For any valid log that has an event, `policy` prints one set, unless the output fails. It reads
+  back as a set that accepts that boot's registers and no others.
+- A command that runs exits with the code in the table above.
 
-**Enforced by the compiler:** only the release layer can look inside the loaded secret. The parsing,
-replay and policy layers can't do any input or output.
+**Where the proofs stop.** They trust Stet's standard library and the system to parse the command
+line, read and write, print a message, and say whether two paths are one file and whether the output
+is a pipe. They don't cover a file that's swapped between that check and its read, a run that panics
+or never ends, or what a run's timing gives away. `policy` isn't told which file is the secret, so it
+reads whichever it's given. SHA-256 comes from the standard library, which says that no cryptographer
+has reviewed it.
 
-**Only tested:** passing each file to its parser, the text of reports and computed policies, that the
-secret arrives unchanged and only at a pipe, and that it stays out of messages when its file is
-named in the wrong place. Whole runs are compared with a simple model, and the registers with
-Python's hashlib on a million events, which take under a second and 300 MB.
+**Enforced by the compiler:** only the release layer can look inside the loaded secret, and nothing
+that holds it can print to standard error. The parsing, replay and policy layers can't do any input
+or output.
 
-SHA-256 comes from Stet's standard library, which says that no cryptographer has reviewed it.
+**Checked at run time:** that `--name` is one word.
+
+**Only tested:** which line of a bad policy is blamed, which problem is given for a bad line of either
+file, which characters beyond ASCII a set's name may have, that computed sets can be appended to one
+another, and that an error's message reaches standard error. Whole runs are compared with a simple
+model, and with each other under different secrets. The built program is run on real pipes, on a
+policy of 10,000 sets, and against Python's hashlib on a million events, which take under a second
+and 300 MB.
