@@ -187,7 +187,7 @@ fn policy_for(boot: [Event], name: SetName) -> Text {
   text = policy_file.format(set)
   prove every registers: Registers { replays_to(boot, registers) == (registers == trusted) }
   prove every sets: List<RegisterSet> {
-    if policy_file.are_sets_of(text, sets) { sets == [set] }
+    if policy_file.are_sets_of(text, sets) { sets.size == 1 and identical(sets[0], set) }
   } by {
     policy_file.has_one_reading(text, sets, [set])
   }

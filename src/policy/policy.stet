@@ -38,6 +38,7 @@ pub fn RegisterSet.of(name: SetName, expected: Expected) -> RegisterSet? {
 
 // The set for a trusted boot.
 pub fn RegisterSet.exactly(name: SetName, trusted: Registers) -> RegisterSet {
+  claim result.name == name
   claim every registers: Registers { matches(result, registers) == (registers == trusted) }
 
   var expected: Expected = [none; register_count]
