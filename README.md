@@ -59,10 +59,10 @@ register unchecked. Blank lines and lines that begin with `#` are skipped.
 - A release's reports and errors tell nothing about the secret, except that it's empty or the system
   couldn't read or write it. No other input is read until it's found to be a different file.
 - Registers start as zeros, and each event extends only the register that it names.
-- A log is accepted exactly when all its lines are blank or valid events, and every event is kept, in
-  order. Otherwise the error gives the number of the first bad line.
-- A policy is accepted exactly when it has the format above and each set checks a register. Every set
-  is kept, with the name and values that its lines give.
+- A log is accepted exactly when all its lines are blank or valid events, and every event is kept,
+  in order. Otherwise the error gives the number of the first bad line.
+- A policy is accepted exactly when it has the format above and each set checks a register. Every
+  set is kept, with the name and values that its lines give.
 - A refusal lists exactly the registers that differ from each set. It then shows the earliest event
   at which that same log departs from the reference, or says that none does, or that the reference
   couldn't be used. Each file is opened at most once for each option that names it, so it may be a
@@ -74,9 +74,9 @@ register unchecked. Blank lines and lines that begin with `#` are skipped.
 **Where the proofs stop.** They trust Stet's standard library and the system to parse the command
 line, read and write, print a message, and say whether two paths are one file and whether the output
 is a pipe. They don't cover a file that's swapped between that check and its read, a run that panics
-or never ends, or what a run's timing gives away. `policy` isn't told which file is the secret, so it
-reads whichever it's given. SHA-256 comes from the standard library, which says that no cryptographer
-has reviewed it.
+or never ends, or what a run's timing gives away. `policy` isn't told which file is the secret, so
+it reads whichever it's given. SHA-256 comes from the standard library, which says that no
+cryptographer has reviewed it.
 
 **Enforced by the compiler:** only the release layer can look inside the loaded secret, and nothing
 that holds it can print to standard error. The parsing, replay and policy layers can't do any input
@@ -84,9 +84,9 @@ or output.
 
 **Checked at run time:** that `--name` is one word.
 
-**Only tested:** which line of a bad policy is blamed, which problem is given for a bad line of either
-file, which characters beyond ASCII a set's name may have, that computed sets can be appended to one
-another, and that an error's message reaches standard error. Whole runs are compared with a simple
-model, and with each other under different secrets. The built program is run on real pipes, on a
-policy of 10,000 sets, and against Python's hashlib on a million events, which take under a second
-and 300 MB.
+**Only tested:** which line of a bad policy is blamed, which problem is given for a bad line of
+either file, which characters beyond ASCII a set's name may have, that computed sets can be appended
+to one another, and that an error's message reaches standard error. Whole runs are compared with a
+simple model, and with each other under different secrets. The built program is run on real pipes,
+on a policy of 10,000 sets, and against Python's hashlib on a million events, which take under a
+second and 300 MB.
