@@ -160,6 +160,13 @@ fn release_secret(options: ReleaseOptions) uses files.read, Stdin, Stdout.write_
   claim before read_file(path) { io.is_same_file(path, options.secret.path()) returned false }
   claim never uses files except [read_file, io.is_same_file, release.load, release.deliver]
 
+  // Until the boot has matched, only open files that were found not to be the secret's are read.
+  claim before io.File.read_all(file) {
+    has_compared(file, options.secret.path(), is_secret: false) or policy.approve returned some(_)
+  }
+
+  claim never uses files except [io.open, io.stat, io.File.stat, io.File.read_all, release.load]
+
   check_is_not_secret(options.log.path(), options.secret.path())
   check_is_not_secret(options.policy.path(), options.secret.path())
   log = read_log(options.log.path())

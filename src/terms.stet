@@ -68,6 +68,16 @@ spec fn is_policy_error(path: Path, message: Str) -> Bool {
   }
 }
 
+// Whether this open file was found to be the secret's, or not to be. Its name can't show that,
+// since a name may lead somewhere else by the time that it's opened.
+spec fn has_compared(file: io.File, secret: Path, is_secret: Bool) -> Bool {
+  any io.File.stat(source) returned opened {
+    identical(source, file) and any io.stat(path) returned found {
+      path == secret and (found is some(stored) and stored.is_same_file(opened)) == is_secret
+    }
+  }
+}
+
 // Whether the input was found to be the secret's file, or the system couldn't tell.
 spec fn may_be_secret(input: Path, secret: Path) -> Bool {
   io.is_same_file(input, secret) returned true or io.is_same_file(input, secret) failed _
