@@ -57,7 +57,8 @@ register unchecked. Blank lines and lines that begin with `#` are skipped.
 - What a release writes is the bytes of the `--secret` file, once, and only after /dev/stdout was
   found to be a pipe.
 - A release's reports and errors tell nothing about the secret, except that it's empty or the system
-  couldn't read or write it. No other input is read until it's found to be a different file.
+  couldn't read or write it. Each other input is opened, and isn't read until that open file is
+  found not to be the one that `--secret` then names.
 - Registers start as zeros, and each event extends only the register that it names.
 - A log is accepted exactly when all its lines are blank or valid events, and every event is kept,
   in order. Otherwise the error gives the number of the first bad line.
@@ -72,11 +73,10 @@ register unchecked. Blank lines and lines that begin with `#` are skipped.
 - A command that runs exits with the code in the table above.
 
 **Where the proofs stop.** They trust Stet's standard library and the system to parse the command
-line, read and write, print a message, and say whether two paths are one file and whether the output
-is a pipe. They don't cover a file that's swapped between that check and its read, a run that panics
-or never ends, or what a run's timing gives away. `policy` isn't told which file is the secret, so
-it reads whichever it's given. SHA-256 comes from the standard library, which says that no
-cryptographer has reviewed it.
+line, read and write, print a message, and say whether two files are one and whether the output is a
+pipe. They don't cover a run that panics or never ends, or what a run's timing gives away. `policy`
+isn't told which file is the secret, so it reads whichever it's given. SHA-256 comes from the
+standard library, which says that no cryptographer has reviewed it.
 
 **Enforced by the compiler:** only the release layer can look inside the loaded secret, and nothing
 that holds it can print to standard error. The parsing, replay and policy layers can't do any input

@@ -47,34 +47,52 @@ fn invalid_line(path: Path, invalid: InvalidLine) -> Failure {
   :bad_input("{path.display()}: line {invalid.line_number}: {invalid.problem.message}")
 }
 
-fn read_file(path: Path) -> List<u8> {
+// Reports quote the inputs, so none may be the secret's file, by a slip or through a link. This
+// compares the open file, since its name could be swapped between a check and a read.
+fn read_file(path: Path, secret: Path?) -> List<u8> {
   claim if succeeds { has_read(path, result) }
   claim if fails failure {
-    failure is :bad_input(message) and is_read_error(path, message)
+    failure is :bad_input(message) and is_read_error(path, secret, message)
   }
 
-  claim before io.reader(opened) { opened == path and io.reader never called }
-  claim never uses files except [io.reader, io.Reader.read_all]
+  claim before io.open(opened) { opened == path and io.open never called }
+  claim io.File.read_all.calls.size <= 1
+  claim never uses files except [io.open, io.stat, io.File.stat, io.File.read_all]
 
-  io.reader(path).read_all() catch e { fail Failure.bad_input(e.unquoted()) }
+  {
+    file = io.open(path)
+    if secret is some(secret_path) and is_file_at(file, secret_path) {
+      fail Failure.bad_input("{path.display()}: this is the secret's file")
+    }
+
+    file.read_all()
+  } catch io.Error(error) {
+    fail Failure.bad_input(error.unquoted())
+  }
 }
 
-fn read_log(path: Path) -> List<Event> {
+fn is_file_at(file: io.File, path: Path) -> Bool {
+  opened = file.stat()
+  io.stat(path) is some(found) and found.is_same_file(opened)
+}
+
+fn read_log(path: Path, secret: Path?) -> List<Event> {
   claim if succeeds { has_read_log(path, result) }
   claim if fails failure {
-    failure is :bad_input(message) and is_log_error(path, message)
+    failure is :bad_input(message) and is_log_error(path, secret, message)
   }
 
-  log_file.parse(read_file(path)) catch InvalidLine(invalid) { fail invalid_line(path, invalid) }
+  text = read_file(path, secret)
+  log_file.parse(text) catch InvalidLine(invalid) { fail invalid_line(path, invalid) }
 }
 
-fn read_policy(path: Path) -> List<RegisterSet> {
+fn read_policy(path: Path, secret: Path) -> List<RegisterSet> {
   claim if succeeds { has_read_policy(path, result) }
   claim if fails failure {
-    failure is :bad_input(message) and is_policy_error(path, message)
+    failure is :bad_input(message) and is_policy_error(path, secret, message)
   }
 
-  text = read_file(path)
+  text = read_file(path, secret)
   policy_file.parse(text) catch e {
     fail match e {
       InvalidLine(invalid) => invalid_line(path, invalid)
@@ -92,28 +110,19 @@ fn load_secret(path: Path) -> release.Secret {
   }
 }
 
-// Reports quote the other inputs, so none may be the secret's file, by a slip or through a link.
-fn check_is_not_secret(input: Path, secret: Path) {
-  is_secret = io.is_same_file(input, secret) catch e { fail Failure.bad_input(e.unquoted()) }
-  if is_secret {
-    fail Failure.bad_input("{input.display()}: this is the secret's file")
-  }
-}
-
 // A reference that can't be read is noted, so that the rest of the report still appears.
 fn explain_departure(log: [Event], options: ReleaseOptions) -> List<Text> {
   claim succeeds and compares_with_reference(result, log, options)
 
   {
-    check_is_not_secret(options.reference.path(), options.secret.path())
-    report.departure(log, read_log(options.reference.path()))
+    report.departure(log, read_log(options.reference.path(), options.secret.path()))
   } catch Failure.bad_input(message) {
     ["the reference can't be compared: {message}"]
   }
 }
 
 // With no port for messages here, all that can be reported is the failure.
-fn release_secret(options: ReleaseOptions) uses files.read, Stdin, Stdout.write_unbuffered {
+fn release_secret(options: ReleaseOptions) uses files.read, Stdout.write_unbuffered {
   // The secret isn't written, or even read, until the boot has matched.
   claim before release.load(path) {
     path == options.secret.path()
@@ -136,7 +145,7 @@ fn release_secret(options: ReleaseOptions) uses files.read, Stdin, Stdout.write_
 
   // Each input is read once, since a pipe is empty the second time. The reference can't stop a
   // boot that matches, since it isn't read then.
-  claim before read_file(path) {
+  claim before read_file(path, _) {
     match read_file.calls.size {
       0 => path == options.log.path()
       1 => path == options.policy.path()
@@ -157,8 +166,7 @@ fn release_secret(options: ReleaseOptions) uses files.read, Stdin, Stdout.write_
     release.load never called or words_release_error(failure, options.secret.path())
   }
 
-  claim before read_file(path) { io.is_same_file(path, options.secret.path()) returned false }
-  claim never uses files except [read_file, io.is_same_file, release.load, release.deliver]
+  claim never uses files except [read_file, release.load, release.deliver]
 
   // Until the boot has matched, only open files that were found not to be the secret's are read.
   claim before io.File.read_all(file) {
@@ -167,11 +175,14 @@ fn release_secret(options: ReleaseOptions) uses files.read, Stdin, Stdout.write_
 
   claim never uses files except [io.open, io.stat, io.File.stat, io.File.read_all, release.load]
 
-  check_is_not_secret(options.log.path(), options.secret.path())
-  check_is_not_secret(options.policy.path(), options.secret.path())
-  log = read_log(options.log.path())
-  sets = read_policy(options.policy.path())
+  log = read_log(options.log.path(), options.secret.path())
+  sets = read_policy(options.policy.path(), options.secret.path())
   registers = replay.registers_after(log)
+
+  // Approving the registers is the same as matching the log. Without this, the proofs are slow.
+  prove replays_to(log, registers)
+  prove (any set in sets { policy.matches(set, registers) }) == replays_to_a_set(log, sets)
+
   approval = policy.approve(sets, registers) else fail Failure.refused(
     report.differing_registers(sets, registers) + explain_departure(log, options)
   )
@@ -202,10 +213,10 @@ fn policy_for(boot: [Event], name: SetName) -> Text {
   text
 }
 
-fn print_policy(log: Path, name: SetName) uses files.read, Stdin, Stdout.write_unbuffered {
+fn print_policy(log: Path, name: SetName) uses files.read, Stdout.write_unbuffered {
   // It prints a policy for the log's boot, once, and nothing else.
   claim before io.write_stdout(text) {
-    any read_log(_) returned events {
+    any read_log(_, _) returned events {
       has_read_log(log, events) and events.size > 0 and accepts_only(text, name, events)
     }
   }
@@ -218,16 +229,16 @@ fn print_policy(log: Path, name: SetName) uses files.read, Stdin, Stdout.write_u
   claim if fails failure {
     match failure {
       :refused(_) => false
-      :bad_input(message) => is_log_error(log, message) or has_read_log(log, [])
+      :bad_input(message) => is_log_error(log, none, message) or has_read_log(log, [])
       :write_failed(_) => io.write_stdout failed _
     }
   }
 
   // It reads only the log, and only once.
-  claim before read_file(path) { path == log and read_file never called }
+  claim before read_file(path, _) { path == log and read_file never called }
   claim never uses files except [read_file]
 
-  events = read_log(log)
+  events = read_log(log, secret: none)
   if events.is_empty() {
     fail Failure.bad_input(
       "{log.display()}: no events, so its policy would accept an unmeasured boot"

@@ -3,12 +3,12 @@ part of main
 
 // Whether the file has been read, and is a log of just these events.
 spec fn has_read_log(path: Path, events: [Event]) -> Bool {
-  any read_file(_) returned text { has_read(path, text) and log_file.is_log_of(text, events) }
+  any read_file(_, _) returned text { has_read(path, text) and log_file.is_log_of(text, events) }
 }
 
 // Whether the file has been read, and is a policy of just these sets.
 spec fn has_read_policy(path: Path, sets: [RegisterSet]) -> Bool {
-  any read_file(_) returned text {
+  any read_file(_, _) returned text {
     has_read(path, text) and policy_file.is_policy(text) and policy_file.are_sets_of(text, sets)
   }
 }
@@ -28,43 +28,12 @@ spec fn replays_to_a_set(log: [Event], sets: [RegisterSet]) -> Bool {
 
 // Whether the named log and policy have been read, and were found to match, or not to.
 spec fn has_read_boot(options: ReleaseOptions, is_match: Bool) -> Bool {
-  any read_log(_) returned log {
-    any read_policy(_) returned sets {
+  any read_log(_, _) returned log {
+    any read_policy(_, _) returned sets {
       has_read_log(options.log.path(), log)
         and has_read_policy(options.policy.path(), sets)
         and replays_to_a_set(log, sets) == is_match
     }
-  }
-}
-
-// Whether the system couldn't read the file, and the message says why.
-spec fn is_read_error(path: Path, message: Str) -> Bool {
-  (any io.reader(_) failed error { has_read_failed(path, error) and message == error.unquoted() })
-    or any io.Reader.read_all(_) failed error {
-      has_read_failed(path, error) and message == error.unquoted()
-    }
-}
-
-spec fn names_line(message: Str, path: Path, invalid: InvalidLine) -> Bool {
-  message == "{path.display()}: line {invalid.line_number}: {invalid.problem.message}"
-}
-
-// Whether the log couldn't be read, or the message gives the number of its first bad line.
-spec fn is_log_error(path: Path, message: Str) -> Bool {
-  is_read_error(path, message) or any log_file.parse(text) failed invalid {
-    has_read(path, text)
-      and log_file.is_first_bad_line(text, invalid.line_number)
-      and names_line(message, path, invalid)
-  }
-}
-
-// Whether the policy couldn't be read, or isn't valid and the message quotes none of it.
-spec fn is_policy_error(path: Path, message: Str) -> Bool {
-  is_read_error(path, message) or any read_file(_) returned text {
-    has_read(path, text)
-      and not policy_file.is_policy(text)
-      and (message == "{path.display()}: no policy sets"
-        or any invalid: InvalidLine { names_line(message, path, invalid) })
   }
 }
 
@@ -78,40 +47,77 @@ spec fn has_compared(file: io.File, secret: Path, is_secret: Bool) -> Bool {
   }
 }
 
-// Whether the input was found to be the secret's file, or the system couldn't tell.
-spec fn may_be_secret(input: Path, secret: Path) -> Bool {
-  io.is_same_file(input, secret) returned true or io.is_same_file(input, secret) failed _
+// Whether the input was found to be the secret's file, or the system couldn't tell, and the message
+// says which.
+spec fn may_be_secret(input: Path, secret: Path, message: Str) -> Bool {
+  any io.open(opened) returned file {
+    is_secret = has_compared(file, secret, is_secret: true)
+      and message == "{input.display()}: this is the secret's file"
+    is_unknown = (any io.stat(path) failed error { path == secret and message == error.unquoted() })
+      or any io.File.stat(source) failed error {
+        identical(source, file) and message == error.unquoted()
+      }
+
+    opened == input and (is_secret or is_unknown)
+  }
+}
+
+// Whether the system couldn't read the file, or it may be the secret's, and the message says why.
+spec fn is_read_error(path: Path, secret: Path?, message: Str) -> Bool {
+  (any io.open(_) failed error { has_read_failed(path, error) and message == error.unquoted() })
+    or (any io.File.read_all(_) failed error {
+      has_read_failed(path, error) and message == error.unquoted()
+    })
+    or (secret is some(secret_path) and may_be_secret(path, secret_path, message))
+}
+
+spec fn names_line(message: Str, path: Path, invalid: InvalidLine) -> Bool {
+  message == "{path.display()}: line {invalid.line_number}: {invalid.problem.message}"
+}
+
+// Whether the log couldn't be read, or the message gives the number of its first bad line.
+spec fn is_log_error(path: Path, secret: Path?, message: Str) -> Bool {
+  is_read_error(path, secret, message) or any log_file.parse(text) failed invalid {
+    has_read(path, text)
+      and log_file.is_first_bad_line(text, invalid.line_number)
+      and names_line(message, path, invalid)
+  }
+}
+
+// Whether the policy couldn't be read, or isn't valid and the message quotes none of it.
+spec fn is_policy_error(path: Path, secret: Path, message: Str) -> Bool {
+  is_read_error(path, secret, message) or any read_file(_, _) returned text {
+    has_read(path, text)
+      and not policy_file.is_policy(text)
+      and (message == "{path.display()}: no policy sets"
+        or any invalid: InvalidLine { names_line(message, path, invalid) })
+  }
 }
 
 // Whether something is really wrong with the log's file or the policy's.
 spec fn is_input_error(options: ReleaseOptions, message: Str) -> Bool {
-  is_log_error(options.log.path(), message)
-    or is_policy_error(options.policy.path(), message)
-    or may_be_secret(options.log.path(), options.secret.path())
-    or may_be_secret(options.policy.path(), options.secret.path())
+  is_log_error(options.log.path(), options.secret.path(), message)
+    or is_policy_error(options.policy.path(), options.secret.path(), message)
 }
 
 // Whether the lines say where this log departs from the reference, or why that can't be told.
 spec fn compares_with_reference(lines: [Text], log: [Event], options: ReleaseOptions) -> Bool {
   path = options.reference.path()
-  (any read_log(_) returned reference {
+  (any read_log(_, _) returned reference {
     has_read_log(path, reference) and report.shows_departure(lines, log, reference)
   })
-    or (any read_log(_) failed failure {
+    or any read_log(_, _) failed failure {
       failure is :bad_input(message)
-        and is_log_error(path, message)
+        and is_log_error(path, options.secret.path(), message)
         and lines == ["the reference can't be compared: {message}"]
-    })
-    or (may_be_secret(path, options.secret.path())
-      and lines.size == 1
-      and lines[0].starts_with("the reference can't be compared: "))
+    }
 }
 
 // Whether the lines list the registers of the named log that differ from each set of the named
 // policy, and then compare that same log with the reference.
 spec fn is_report_of_boot(lines: [Text], options: ReleaseOptions) -> Bool {
   any replay.registers_after(log) returned registers {
-    any read_policy(_) returned sets {
+    any read_policy(_, _) returned sets {
       listed = report.policy_lines(sets, registers)
       has_read_log(options.log.path(), log)
         and has_read_policy(options.policy.path(), sets)

@@ -15,20 +15,19 @@ pub data NotAPipe {}
 
 // Whether the file was read from its start to its end, and these were its bytes.
 pub spec fn has_read(path: Path, contents: [u8]) -> Bool {
-  any io.reader(opened) returned reader {
-    opened == path and any io.Reader.read_all(source) returned bytes {
-      identical(source, reader) and bytes == contents
+  any io.open(opened) returned file {
+    opened == path and any io.File.read_all(source) returned bytes {
+      identical(source, file) and bytes == contents
     }
   }
 }
 
 // Whether the system gave this error for opening the file, or for reading it.
 pub spec fn has_read_failed(path: Path, error: io.Error) -> Bool {
-  (any io.reader(opened) failed cause { opened == path and cause == error })
-    or any io.reader(opened) returned reader {
-      opened == path and any io.Reader.read_all(source) failed cause {
-        identical(source, reader) and cause == error
-      }
+  (any io.open(opened) failed cause { opened == path and cause == error })
+    or any io.open(opened) returned file {
+      opened == path
+        and any io.File.read_all(source) failed cause { identical(source, file) and cause == error }
     }
 }
 
@@ -39,10 +38,11 @@ pub fn load(path: Path) -> Secret fails io.Error | EmptySecret {
   claim if succeeds { not has_read(path, []) }
 
   // The file is read once, since it may be a pipe.
-  claim before io.reader(opened) { opened == path and io.reader never called }
-  claim never uses files except [io.reader, io.Reader.read_all]
+  claim before io.open(opened) { opened == path and io.open never called }
+  claim io.File.read_all.calls.size <= 1
+  claim never uses files except [io.open, io.File.read_all]
 
-  bytes = io.reader(path).read_all()
+  bytes = io.open(path).read_all()
 
   // To the unlocker, an empty secret would look just like a refusal.
   if bytes.is_empty() { fail EmptySecret {} }
