@@ -151,6 +151,17 @@ test "a broken reference doesn't stop a good boot, or hide a bad one's registers
   })
 }
 
+test "the reference's name can't add a line to a report, or color it" with scenarios {
+  with_tool(() => {
+    write_file("boot.log", "")
+    write_file("a\nb\u{1b}[8m", "oops")
+    outcome = run_command(release_command.replace("good.log", "'a\nb\u{1b}[8m'"))
+    expect outcome.stderr.lines().last()
+      == "the reference can't be compared: "
+        + "a\u{fffd}b\u{fffd}[8m: line 1: expected a stage, a register and a digest"
+  })
+}
+
 test "an invalid input releases nothing, even after a part that matches" with scenarios {
   (file, contents, message) = each(
     ("boot.log", "{good_log}shell 16 {ones}\n", "line 4: the register isn't a number from 0 to 15"),
