@@ -7,6 +7,7 @@ part terms
 import cli
 import io
 import policy { RegisterSet, SetName }
+import printf
 import release { has_read, has_read_failed }
 import replay { Event, Register, Registers }
 import system
@@ -117,7 +118,7 @@ fn explain_departure(log: [Event], options: ReleaseOptions) -> List<Text> {
   {
     report.departure(log, read_log(options.reference.path(), options.secret.path()))
   } catch Failure.bad_input(message) {
-    ["the reference can't be compared: {message}"]
+    ["the reference can't be compared: {printf.replace_control_chars(message)}"]
   }
 }
 

@@ -109,7 +109,7 @@ spec fn compares_with_reference(lines: [Text], log: [Event], options: ReleaseOpt
     or any read_log(_, _) failed failure {
       failure is :bad_input(message)
         and is_log_error(path, options.secret.path(), message)
-        and lines == ["the reference can't be compared: {message}"]
+        and lines == ["the reference can't be compared: {printf.replace_control_chars(message)}"]
     }
 }
 
