@@ -70,7 +70,8 @@ register unchecked. Blank lines and lines that begin with `#` are skipped.
   pipe.
 - For any valid log that has an event, `policy` prints one set, unless the output fails. It reads
   back as a set that accepts that boot's registers and no others.
-- A command that runs exits with the code in the table above.
+- A command that runs exits with the code in the table above, and prints its report or its error's
+  message. A command line that's rejected gets the standard library's message and code.
 
 **Where the proofs stop.** They trust Stet's standard library and the system to parse the command
 line, read and write, print a message, and say whether two files are one and whether the output is a
@@ -85,8 +86,8 @@ or output.
 **Checked at run time:** that `--name` is one word.
 
 **Only tested:** which line of a bad policy is blamed, which problem is given for a bad line of
-either file, which characters beyond ASCII a set's name may have, that computed sets can be appended
-to one another, and that an error's message reaches standard error. Whole runs are compared with a
-simple model, and with each other under different secrets. The built program is run on real pipes,
-on a policy of 10,000 sets, and against Python's hashlib on a million events, which take under a
-second and 300 MB.
+either file, which characters beyond ASCII a set's name may have, and that computed sets can be
+appended to one another. Whole runs are compared with a simple model, and with each other under
+different secrets. The built program is run on real pipes, on inputs that are swapped for the secret
+as it runs, on a policy of 10,000 sets, and against Python's hashlib on a million events, which take
+under a second and 300 MB.

@@ -261,6 +261,9 @@ fn run(command: Command) {
   claim if succeeds { release_secret returned _ or print_policy returned _ }
   claim if fails failure { release_secret failed failure or print_policy failed failure }
 
+  // Anything else that it printed would become a part of the key, or of the policy.
+  claim never uses Stdout except [release_secret, print_policy]
+
   match command {
     :release(options) => release_secret(options)
     :policy(log, options) => print_policy(log.path(), options.name)
@@ -268,6 +271,8 @@ fn run(command: Command) {
 }
 
 fn report_error(exit_code: u8, message: Str) -> u8 {
+  claim io.report(exit_code, "bootgate: {system.unquoted_line(message)}") called
+
   io.report(exit_code, "bootgate: {system.unquoted_line(message)}")
 }
 
@@ -296,6 +301,7 @@ fn main() -> u8 {
     }
   }
 
+  claim run called or cli.report returned result
   claim every run(_) returned _ { result == 0 }
   claim after run(_) failed failure {
     match failure {
