@@ -58,6 +58,7 @@ fn read_file(path: Path, secret: Path?) -> List<u8> {
 
   claim before io.open(opened) { opened == path and io.open never called }
   claim io.File.read_all.calls.size <= 1
+  claim before io.File.read_all(_, max_bytes) { max_bytes == system.no_limit }
   claim never uses files except [io.open, io.stat, io.File.stat, io.File.read_all]
 
   {

@@ -3,6 +3,7 @@ pub module
 
 import io
 import policy { Approval }
+import system
 
 const output_path: Path = "/dev/stdout"
 
@@ -37,9 +38,10 @@ pub fn load(path: Path) -> Secret fails io.Error | EmptySecret {
   claim if fails EmptySecret(_) { has_read(path, []) }
   claim if succeeds { not has_read(path, []) }
 
-  // The file is read once, since it may be a pipe.
+  // The file is read once, since it may be a pipe, and no secret is too large.
   claim before io.open(opened) { opened == path and io.open never called }
   claim io.File.read_all.calls.size <= 1
+  claim before io.File.read_all(_, max_bytes) { max_bytes == system.no_limit }
   claim never uses files except [io.open, io.File.read_all]
 
   bytes = io.open(path).read_all()
