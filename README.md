@@ -72,12 +72,14 @@ register unchecked. Blank lines and lines that begin with `#` are skipped.
   back as a set that accepts that boot's registers and no others.
 - A command that runs exits with the code in the table above, and prints its report or its error's
   message. A command line that's rejected gets the standard library's message and code.
+- No input makes it panic.
 
 **Where the proofs stop.** They trust Stet's standard library and the system to parse the command
 line, read and write, print a message, and say whether two files are one and whether the output is a
-pipe. They don't cover a run that panics or never ends, or what a run's timing gives away. `policy`
-isn't told which file is the secret, so it reads whichever it's given. SHA-256 comes from the
-standard library, which says that no cryptographer has reviewed it.
+pipe. They don't cover a run that exhausts its memory or never ends, as one on an endless input
+does, or what a run's timing gives away. `policy` isn't told which file is the secret, so it reads
+whichever it's given. SHA-256 comes from the standard library, which says that no cryptographer has
+reviewed it.
 
 **Enforced by the compiler:** only the release layer can look inside the loaded secret, and nothing
 that holds it can print to standard error. The parsing, replay and policy layers can't do any input

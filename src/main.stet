@@ -1,6 +1,6 @@
 // The command line. This reads the files, passes them through the layers, and reports the outcome.
 must wipe memory
-must only panic explicitly
+must not panic
 
 part terms
 
