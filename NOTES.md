@@ -8,6 +8,17 @@
 - **Who protects the files?** The spec has no hardware that vouches for the log, and no encryption
   of the stored secret. So whoever can write the log or the policy, or read the secret's file, can
   get the secret.
+- **Should a computed set begin with a blank line?** It doesn't, so appending one to a hand-edited
+  policy whose last line has no line break makes that policy invalid, and then no boot unlocks.
+- **Is any pipe the unlocker?** Here it is, even one that also carries standard error, as with
+  `2>&1 | tee` or a container's log. That case could be refused, or an option could name the pipe.
+- **Does the appliance have /dev/stdout when it unlocks?** On Linux that needs /proc. Without it, a
+  good boot ends with exit code 3. An option that names the pipe would avoid this too.
+- **Should a log mark its end, or have a largest size?** It does neither. So one that's cut off
+  after a whole line, as when a pipe's writer dies, is judged as a shorter boot. An endless one,
+  even the reference, ends the run with no report when memory runs out (exit code 102).
+- **Should `policy` be told which file is the secret?** It isn't. Given that file by mistake, it
+  shows the number of a bad line, or hashes of the secret if that reads as a log.
 
 ## Rules that must always hold
 1. My secret is written only when every register of one policy set matches the boot. Matching a
@@ -32,6 +43,9 @@
 - A bad line anywhere in the log or the policy stops a release, even if an earlier set matches.
 - A set that's all `any`, a policy with no sets, and an empty secret are errors.
 - No policy is computed from a log with no events, since it would accept a boot that measured nothing.
+- If an option is repeated, only its last value counts, so two `--policy` files aren't combined.
 - A computed set is called `trusted` unless `--name` is given.
 - An error never quotes a file's contents, and the secret's file is never read as the log, the
   policy or the reference of a release, under any name.
+- If the secret's file is missing, a refusal is reported as usual. If the system can't look it up at
+  all, no input can be told from it, so the run ends with that error and no report.

@@ -47,7 +47,8 @@ hex digits. Blank lines are skipped, and there are no comments.
 
 A **policy** has one or more sets. Each is a line `set NAME`, and then sixteen lines
 `REGISTER VALUE`, for registers 0 to 15 in order. A value is 64 hex digits, or `any` to leave that
-register unchecked. Blank lines and lines that begin with `#` are skipped.
+register unchecked. Blank lines and lines that begin with `#` are skipped. Before you append a set,
+see that the file ends with a line break, since one bad line stops every release.
 
 ## How far it's checked
 **Proved,** from the bytes that are read from the named files to the bytes that are written:
