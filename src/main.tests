@@ -135,6 +135,17 @@ test "a boot that stops short is refused, until the policy allows it" with scena
   })
 }
 
+test "a set can be appended to a policy that doesn't end with a line break" with scenarios {
+  ending = each("", "\n# reviewed", " ", "\r")
+  with_tool(() => {
+    write_file("next.log", "rom 0 {twos}\n")
+    added = run_command("policy next.log --name next").stdout
+    write_file("policy", "{good_set("current").trim_end()}{ending}{added}")
+    expect run_command(release_command) == released()
+    expect run_command(release_command.replace("boot.log", "next.log")) == released()
+  })
+}
+
 test "a broken reference doesn't stop a good boot, or hide a bad one's registers" with scenarios {
   with_tool(() => {
     write_file("good.log", "rom 16 {ones}\n")
