@@ -32,6 +32,8 @@
 6. A log with an event that can't be read, such as one whose register is out of range, is rejected
    with that line's number. No event is skipped.
 7. A policy computed from a trusted log accepts that boot, and none with other register values.
+8. If I append what `policy` prints to any valid policy, the result is valid. It accepts every boot
+   that it accepted before, the new boot, and no boot with other registers.
 
 ## Other rules
 - Events are compared with the reference by their position, and stage names are ignored. If one log

@@ -201,6 +201,7 @@ fn release_secret(options: ReleaseOptions) uses files.read, Stdout.write_unbuffe
 
 fn policy_for(boot: [Event], name: SetName) -> Text {
   claim accepts_only(result, name, boot)
+  claim adds_only(result, boot)
 
   trusted = replay.registers_after(boot)
   set = RegisterSet.exactly(name, trusted)
@@ -219,7 +220,10 @@ fn print_policy(log: Path, name: SetName) uses files.read, Stdout.write_unbuffer
   // It prints a policy for the log's boot, once, and nothing else.
   claim before io.write_stdout(text) {
     any read_log(_, _) returned events {
-      has_read_log(log, events) and events.size > 0 and accepts_only(text, name, events)
+      has_read_log(log, events)
+        and events.size > 0
+        and accepts_only(text, name, events)
+        and adds_only(text, events)
     }
   }
 

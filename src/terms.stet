@@ -156,3 +156,21 @@ spec fn accepts_only(text: [u8], name: SetName, boot: [Event]) -> Bool {
     }
   }
 }
+
+// Whether any policy is still one once the text is appended, and then accepts just the registers
+// that it did before, and this boot's.
+spec fn adds_only(text: [u8], boot: [Event]) -> Bool {
+  every earlier: List<u8>, before: List<RegisterSet> {
+    if policy_file.is_policy(earlier) and policy_file.are_sets_of(earlier, before) {
+      policy_file.is_policy(earlier + text) and every after: List<RegisterSet> {
+        if policy_file.are_sets_of(earlier + text, after) {
+          every registers: Registers {
+            (any set in after { policy.matches(set, registers) })
+              == (replays_to(boot, registers)
+                or any set in before { policy.matches(set, registers) })
+          }
+        }
+      }
+    }
+  }
+}

@@ -25,8 +25,13 @@ spec fn rows_of_set(rows: [Row], at: Int) -> [Row] {
   rows[(17 * at).clamp(0, rows.size)..(17 * at + 17).clamp(0, rows.size)]
 }
 
+// Every real text is within this size, but one that a claim ranges over may not be.
 spec fn is_heading(row: Row) -> Bool {
-  row.size == 2 and row[0] == "set".bytes and row[1].utf8() is some(name) and is_word(name)
+  row.size == 2
+    and row[0] == "set".bytes
+    and row[1].utf8() is some(name)
+    and name.size <= Size.max_items()
+    and is_word(name)
 }
 
 spec fn is_entry(row: Row, register: Int) -> Bool {
