@@ -47,8 +47,8 @@ hex digits. Blank lines are skipped, and there are no comments.
 
 A **policy** has one or more sets. Each is a line `set NAME`, and then sixteen lines
 `REGISTER VALUE`, for registers 0 to 15 in order. A value is 64 hex digits, or `any` to leave that
-register unchecked. Blank lines and lines that begin with `#` are skipped. Before you append a set,
-see that the file ends with a line break, since one bad line stops every release.
+register unchecked. Blank lines and lines that begin with `#` are skipped. `policy` prints an empty
+line and then its set, so you can append that whether or not the file ends with a line break.
 
 ## How far it's checked
 **Proved,** from the bytes that are read from the named files to the bytes that are written:
@@ -70,7 +70,8 @@ see that the file ends with a line break, since one bad line stops every release
   couldn't be used. Each file is opened at most once for each option that names it, so it may be a
   pipe.
 - For any valid log that has an event, `policy` prints one set, unless the output fails. It reads
-  back as a set that accepts that boot's registers and no others.
+  back as a set that accepts that boot's registers and no others. Appended to any valid policy, it
+  gives a valid one that accepts just the registers that it did before, and that boot's.
 - A command that runs exits with the code in the table above, and prints its report or its error's
   message. A command line that's rejected gets the standard library's message and code.
 - No input makes it panic.
@@ -89,8 +90,8 @@ or output.
 **Checked at run time:** that `--name` is one word.
 
 **Only tested:** which line of a bad policy is blamed, which problem is given for a bad line of
-either file, which characters beyond ASCII a set's name may have, and that computed sets can be
-appended to one another. Whole runs are compared with a simple model, and with each other under
-different secrets. The built program is run on real pipes, on inputs that are swapped for the secret
-as it runs, on a policy of 10,000 sets, and against Python's hashlib on a million events, which take
-under a second and 300 MB.
+either file, which characters beyond ASCII a set's name may have, and the exact layout of a computed
+set. Whole runs are compared with a simple model, and with each other under different secrets. The
+built program is run on real pipes, on inputs that are swapped for the secret as it runs, on a
+policy of 10,000 sets, and against Python's hashlib on a million events, which take under a second
+and 300 MB.

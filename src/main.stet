@@ -213,6 +213,8 @@ fn policy_for(boot: [Event], name: SetName) -> Text {
     policy_file.has_one_reading(text, sets, [set])
   }
 
+  proof adds_one_set(text, set, boot)
+
   text
 }
 

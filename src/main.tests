@@ -45,6 +45,8 @@ fn with_tool(scene: fn()) {
   })
 }
 
+fn printed(set: Str) -> CommandResult { CommandResult { stdout: "\n{set}" } }
+
 fn released() -> CommandResult { CommandResult { stdout: disk_secret } }
 
 fn refused(lines: [Text]) -> CommandResult {
@@ -58,8 +60,8 @@ fn bad_input(message: Str) -> CommandResult {
 
 test "a policy is computed from a trusted log" with scenarios {
   with_tool(() => {
-    expect run_command("policy good.log") == CommandResult { stdout: good_set("trusted") }
-    expect run_command("policy good.log --name v2") == CommandResult { stdout: good_set("v2") }
+    expect run_command("policy good.log") == printed(good_set("trusted"))
+    expect run_command("policy good.log --name v2") == printed(good_set("v2"))
   })
 }
 
@@ -143,6 +145,57 @@ test "a set can be appended to a policy that doesn't end with a line break" with
     write_file("policy", "{good_set("current").trim_end()}{ending}{added}")
     expect run_command(release_command) == released()
     expect run_command(release_command.replace("boot.log", "next.log")) == released()
+  })
+}
+
+// README.md's example of a firmware update: its digests, and then the registers that they give.
+const firmware_v1 = "3bfc269594ef649228e9a74bab00f042efc91d5acc6fbee31a382e80d42388fe"
+const firmware_v2 = "fb04dcb6970e4c3d1873de51fd5a50d7bb46b3383113602665c350ec40b5f990"
+const linux = "caf90169eefa5f807d577486b9f795ab86ae2983c5c20806cff959117e90af18"
+const other_kernel = "189ca7f3ff5335190ea4ecedaaad8e9613c8165bf99d563a82b1033af59c0e37"
+const after_v1 = "835f6572f0d4a90ded871ca872d2b8ddd77865aa1f6b41003722ef611d5da05c"
+const after_v2 = "60aaba208c1ce0211ceb11f8298f18b627caf656836fd164e54650a01f428359"
+const after_linux = "4cc49932dc91c7021e5cfee8231a5f2da3ac1de6df7a7aeff333cc8dfd230f28"
+
+fn example_log(firmware: Str, kernel: Str) -> Text { "firmware 0 {firmware}\nkernel 4 {kernel}\n" }
+
+fn example_set(name: Str, after_firmware: Str) -> Text {
+  set_text(name, [(0, after_firmware), (4, after_linux)])
+}
+
+test "an update's set follows one empty line" with scenarios {
+  with_tool(() => {
+    write_file("good.log", example_log(firmware_v1, linux))
+    write_file("next.log", example_log(firmware_v2, linux))
+    expect run_command("policy good.log") == printed(example_set("trusted", after_v1))
+    expect run_command("policy next.log --name next") == printed(example_set("next", after_v2))
+  })
+}
+
+test "sets on lines of their own allow both boots, and no other" with scenarios {
+  between = each("", "\n", "# reviewed\n")
+  with_tool(() => {
+    write_file("policy", example_set("current", after_v1) + between + example_set("next", after_v2))
+    for firmware in [firmware_v1, firmware_v2] {
+      write_file("boot.log", example_log(firmware, linux))
+      expect run_command(release_command) == released()
+    }
+
+    write_file("boot.log", example_log(firmware_v2, other_kernel))
+    outcome = run_command(release_command)
+    expect outcome.exit_code == 1 and outcome.stdout == "" and outcome.stderr.contains("set next:")
+  })
+}
+
+test "a policy whose lines have run together is rejected" with scenarios {
+  with_tool(() => {
+    write_file("boot.log", example_log(firmware_v1, linux))
+    write_file(
+      "policy",
+      example_set("current", after_v1).trim_end() + example_set("next", after_v2),
+    )
+    expect run_command(release_command)
+      == bad_input("policy: line 17: expected a register, and a digest or `any`")
   })
 }
 

@@ -33,7 +33,7 @@ Path("key").write_bytes(SECRET)
 
 policy = subprocess.check_output([PROGRAM, "policy", "good.log"], text=True)
 entries = [f"{register} {value.hex()}" for register, value in enumerate(registers)]
-assert policy.splitlines() == ["set trusted", *entries], policy
+assert policy.splitlines() == ["", "set trusted", *entries], policy
 Path("policy").write_text(policy)
 
 run = release("good.log")
@@ -53,7 +53,7 @@ with open("policy", "a") as file:
     file.write("oops\n")
 run = release("good.log")
 assert (run.returncode, run.stdout) == (2, b""), run
-assert f"policy: line {17 * SET_COUNT + 1}:".encode() in run.stderr, run
+assert f"policy: line {18 * SET_COUNT + 1}:".encode() in run.stderr, run
 Path("policy").write_text(policy)
 
 # A service's output is often a socket that leads to the system's log.

@@ -2,7 +2,7 @@
 // each register in order. All sixteen are required so that losing a line can't loosen a policy.
 pub module
 
-part proofs/round_trip
+part proofs/round_trip, proofs/appending
 
 import codec
 import policy { Expected, RegisterSet, SetName, is_word }
@@ -87,6 +87,16 @@ pub proof fn has_one_reading(text: [u8], first: [RegisterSet], second: [Register
   prove every at in 0..first.size { first[at] == second[at] } by {
     spells_one_set(rows_of_set(rows, at), first[at], second[at])
   }
+}
+
+// However a policy ends, one that begins with a line break can be appended to it.
+pub proof fn policies_join(text: [u8], sets: [RegisterSet], more: [u8], added: [RegisterSet]) {
+  require is_policy(text), are_sets_of(text, sets)
+  require is_policy(more), are_sets_of(more, added), more.first() == '\n'
+  claim is_policy(text + more) and are_sets_of(text + more, sets + added)
+
+  rows_join(text, more)
+  sets_join(rows_of(text.line_list()), sets, rows_of(more.line_list()), added)
 }
 
 // A line that's neither blank nor a comment.
@@ -175,16 +185,18 @@ pub fn parse(text: [u8]) -> List<RegisterSet> fails InvalidLine | NoSets {
   sets
 }
 
-// A policy with several sets is their texts, one after another.
+// The text begins with a line break, so that it can follow a policy whose last line has none.
 pub fn format(set: RegisterSet) -> Text {
   claim is_policy(result) and are_sets_of(result, [set])
+  claim result.bytes.first() == '\n'
 
-  var text = "set {set.name}\n"
-  proof one_more_row([], "set", set.name)
+  var text = "\nset {set.name}\n"
+  proof one_more_row("\n", "set", set.name)
   for register, expected in set.expected {
     spec rows = rows_of(text.bytes.line_list())
 
     invariant has_whole_lines(text) and rows.size == 1 + register
+    invariant text.bytes.first() == '\n'
     invariant rows[0] == ["set".bytes, set.name.bytes]
     invariant every done in 0..register { gives(rows[1 + done], done, set.expected[done]) }
 
