@@ -270,6 +270,23 @@ test "the secret isn't written unless the output is known to be a pipe" with sce
   })
 }
 
+fn write_failed(message: Str) -> CommandResult {
+  CommandResult { exit_code: 3, stderr: "bootgate: {message}\n" }
+}
+
+fn share_the_pipe() {
+  main_host().run_function(() => file_details.make_symlink("stdout", "/dev/stderr"))
+}
+
+test "the secret isn't written to the pipe that carries the reports" with scenarios {
+  with_tool(() => {
+    share_the_pipe()
+    expect run_command(release_command) == write_failed(
+      "standard output and standard error are the same pipe, so the secret wasn't released"
+    )
+  })
+}
+
 test "an unlocker that has gone is an error" with scenarios {
   with_tool(() => {
     process = start_command(release_command)
