@@ -21,8 +21,9 @@
 ## Rules that must always hold
 1. My secret is written only when every register of one policy set matches the boot. Matching a
    part of one set and a part of another isn't enough.
-2. A boot that matches any set gets the secret, byte for byte.
-3. My secret goes to the unlocker's pipe and nowhere else. It's never in a report or an error.
+2. A boot that matches any set gets the secret, byte for byte, on a pipe of its own.
+3. My secret goes to the unlocker's pipe and nowhere else. It's never in a report or an error, and
+   is never written to the pipe that carries my reports.
 4. Registers start as zeros, and an event changes only the register that it names, to the hash of
    the old value followed by the digest.
 5. A refusal names exactly the registers that differ, and the earliest event whose register index

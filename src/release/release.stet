@@ -6,6 +6,7 @@ import policy { Approval }
 import system
 
 const output_path: Path = "/dev/stdout"
+const errors_path: Path = "/dev/stderr"
 
 pub sealed Hidden
 
@@ -64,8 +65,27 @@ spec fn has_checked_output(is_pipe: Bool) -> Bool {
   }
 }
 
+// Whether standard error has been found to be this file, or not to be. One that can't be looked up
+// counts as another file.
+spec fn has_checked_errors(file: io.Stat, is_same: Bool) -> Bool {
+  (any io.stat(path) returned found {
+    path == errors_path and (found is some(stat) and stat.is_same_file(file)) == is_same
+  }) or (not is_same and any io.stat(path) failed _ { path == errors_path })
+}
+
+// Whether standard output has been found to be a pipe that carries the reports too, or one that
+// doesn't.
+spec fn has_found_pipe(is_shared: Bool) -> Bool {
+  any io.stat(path) returned found {
+    path == output_path
+      and found is some(output)
+      and output.kind is :pipe
+      and has_checked_errors(output, is_same: is_shared)
+  }
+}
+
 pub fn deliver(secret: Secret, _approval: Approval) fails io.Error | NotAPipe {
-  claim before io.write_stdout(_) { has_checked_output(is_pipe: true) }
+  claim before io.write_stdout(_) { has_found_pipe(is_shared: false) }
 
   // Only the output can make this fail, so a failure tells nothing about the secret.
   claim if fails NotAPipe(_) { has_checked_output(is_pipe: false) }
