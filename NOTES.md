@@ -8,8 +8,6 @@
 - **Who protects the files?** The spec has no hardware that vouches for the log, and no encryption
   of the stored secret. So whoever can write the log or the policy, or read the secret's file, can
   get the secret.
-- **Is any pipe the unlocker?** Here it is, even one that also carries standard error, as with
-  `2>&1 | tee` or a container's log. That case could be refused, or an option could name the pipe.
 - **Does the appliance have /dev/stdout when it unlocks?** On Linux that needs /proc. Without it, a
   good boot ends with exit code 3. An option that names the pipe would avoid this too.
 - **Should a log mark its end, or have a largest size?** It does neither. So one that's cut off

@@ -32,14 +32,17 @@ unlock next.log  # prints the secret
 ```
 
 The secret goes to standard output, byte for byte, and only if /dev/stdout shows that to be a pipe.
-For a named pipe, use `> FIFO`. Reports and errors go to standard error.
+For a named pipe, use `> FIFO`. Reports and errors go to standard error, so the secret is withheld
+if /dev/stderr shows that to be the same pipe, as after `2>&1 | tee`. To keep the reports, use
+`2> boot.txt`. The program can't know who reads any other pipe: if standard output is a container's
+log, and standard error is a different pipe, the secret goes into that log.
 
 | Exit code | Meaning |
 |-|-|
 | 0 | The secret or the policy was written |
 | 1 | The boot matches no policy set |
 | 2 | An argument or a file is wrong. A bad line is given by its number |
-| 3 | The output couldn't be written, or the secret's isn't a pipe |
+| 3 | The output couldn't be written, or the secret's isn't a pipe of its own |
 
 ## Files
 A **log** has a line `STAGE REGISTER DIGEST` for each event: one word, a number from 0 to 15, and 64
@@ -54,9 +57,10 @@ line and then its set, so you can append that whether or not the file ends with 
 **Proved,** from the bytes that are read from the named files to the bytes that are written:
 - The secret is read and written only after the log replays to every value of one set in the policy.
 - A boot that matches a set gets the secret, unless a file can't be read or isn't valid, the log or
-  the policy is the secret's file, the secret is empty, or the output isn't a pipe or fails.
+  the policy is the secret's file, the secret is empty, or the output isn't a pipe, is standard
+  error's pipe, or fails.
 - What a release writes is the bytes of the `--secret` file, once, and only after /dev/stdout was
-  found to be a pipe.
+  found to be a pipe, and /dev/stderr was found not to be that pipe or couldn't be looked up.
 - A release's reports and errors tell nothing about the secret, except that it's empty or the system
   couldn't read or write it. Each other input is opened, and isn't read until that open file is
   found not to be the one that `--secret` then names.

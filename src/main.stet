@@ -194,6 +194,9 @@ fn release_secret(options: ReleaseOptions) uses files.read, Stdout.write_unbuffe
     fail match e {
       release.NotAPipe(_) =>
         Failure.write_failed("standard output has to be a pipe to the unlocker")
+      release.SharedPipe(_) => Failure.write_failed(
+        "standard output and standard error are the same pipe, so the secret wasn't released"
+      )
       io.Error(error) => Failure.write_failed("couldn't write the secret: {error.unquoted()}")
     }
   }

@@ -139,6 +139,9 @@ spec fn words_release_error(failure: Failure, secret: Path) -> Bool {
       }
     :write_failed(message) => (release.deliver failed release.NotAPipe(_)
         and message == "standard output has to be a pipe to the unlocker")
+      or (release.deliver failed release.SharedPipe(_)
+        and message
+          == "standard output and standard error are the same pipe, so the secret wasn't released")
       or any release.deliver(_, _) failed cause {
         cause is io.Error(error) and message == "couldn't write the secret: {error.unquoted()}"
       }

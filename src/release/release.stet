@@ -14,6 +14,7 @@ pub type Secret = Hidden<List<u8>>
 
 pub data EmptySecret {}
 pub data NotAPipe {}
+pub data SharedPipe {}
 
 // Whether the file was read from its start to its end, and these were its bytes.
 pub spec fn has_read(path: Path, contents: [u8]) -> Bool {
@@ -53,9 +54,10 @@ pub fn load(path: Path) -> Secret fails io.Error | EmptySecret {
   Hidden(bytes)
 }
 
-// A terminal would show the secret, and a file or a service manager's socket would keep it.
-fn is_output_a_pipe() -> Bool fails io.Error {
-  io.stat(output_path) is some(stat) and stat.kind is :pipe
+// A standard error that can't be looked up doesn't stop a release.
+fn carries_reports(output: io.Stat) -> Bool {
+  errors = io.stat(errors_path) catch _ { return false }
+  errors is some(stat) and stat.is_same_file(output)
 }
 
 // Whether standard output has been found to be a pipe, or not to be one.
@@ -84,11 +86,12 @@ spec fn has_found_pipe(is_shared: Bool) -> Bool {
   }
 }
 
-pub fn deliver(secret: Secret, _approval: Approval) fails io.Error | NotAPipe {
+pub fn deliver(secret: Secret, _approval: Approval) fails io.Error | NotAPipe | SharedPipe {
   claim before io.write_stdout(_) { has_found_pipe(is_shared: false) }
 
-  // Only the output can make this fail, so a failure tells nothing about the secret.
+  // Only the streams can make this fail, so a failure tells nothing about the secret.
   claim if fails NotAPipe(_) { has_checked_output(is_pipe: false) }
+  claim if fails SharedPipe(_) { has_found_pipe(is_shared: true) }
   claim if fails io.Error(error) {
     (any io.stat(path) failed cause { path == output_path and cause == error })
       or any io.write_stdout(_) failed cause { cause == error }
@@ -98,7 +101,10 @@ pub fn deliver(secret: Secret, _approval: Approval) fails io.Error | NotAPipe {
   claim io.write_stdout.calls.size <= 1
   claim never uses Stdout except [io.write_stdout]
 
-  if not is_output_a_pipe() { fail NotAPipe {} }
+  // A terminal would show the secret, and a file or a service manager's socket would keep it.
+  output = io.stat(output_path) else fail NotAPipe {}
+  if output.kind is not :pipe { fail NotAPipe {} }
+  if carries_reports(output) { fail SharedPipe {} }
 
   io.write_stdout(reveal secret)
 }
