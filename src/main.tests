@@ -260,16 +260,6 @@ test "an input that opens but can't be read releases nothing" with scenarios {
   })
 }
 
-test "the secret isn't written unless the output is known to be a pipe" with scenarios {
-  with_tool(() => {
-    main_host().run_function(() => io.remove("/dev/stdout"))
-    expect run_command(release_command) == CommandResult {
-      exit_code: 3,
-      stderr: "bootgate: standard output has to be a pipe to the unlocker\n",
-    }
-  })
-}
-
 fn write_failed(message: Str) -> CommandResult {
   CommandResult { exit_code: 3, stderr: "bootgate: {message}\n" }
 }
@@ -287,12 +277,14 @@ test "the secret isn't written to the pipe that carries the reports" with scenar
   })
 }
 
-test "a refusal is the same on a pipe that's shared" with scenarios {
+test "a refusal is the same on a pipe that's shared, or can't be checked" with scenarios {
   with_tool(() => {
     write_file("boot.log", "rom 0 {twos}")
     usual = run_command(release_command)
     share_the_pipe()
     expect usual.exit_code == 1 and run_command(release_command) == usual
+    set_stream("/dev/stdout", :missing)
+    expect run_command(release_command) == usual
   })
 }
 
@@ -320,6 +312,23 @@ test "no other standard error stops a release" with scenarios {
   })
 }
 
+test "an output that isn't a pipe gets no secret" with scenarios {
+  with_tool(() => {
+    set_stream("/dev/stdout", :file)
+    expect run_command(release_command)
+      == write_failed("standard output has to be a pipe to the unlocker")
+  })
+}
+
+test "an output that can't be checked gets no secret, and isn't blamed" with scenarios {
+  output: Stream = each(:missing, :broken_link, :link_loop)
+  with_tool(() => {
+    set_stream("/dev/stdout", output)
+    expect run_command(release_command)
+      == write_failed("/dev/stdout is missing, so standard output can't be checked")
+  })
+}
+
 test "an unlocker that has gone is an error" with scenarios {
   with_tool(() => {
     process = start_command(release_command)
@@ -336,6 +345,7 @@ type Ending =
   | no_reference
   | bad_log
   | bad_policy
+  | no_output
   | not_a_pipe
   | shared_pipe
   | unlocker_gone
@@ -360,7 +370,8 @@ fn expect_same_messages(ending: Ending, keys: [List<u8>]) {
     }
     :bad_log => write_file("boot.log", "rom 16 {ones}")
     :bad_policy => write_file("policy", "set")
-    :not_a_pipe => main_host().run_function(() => io.remove("/dev/stdout"))
+    :no_output => set_stream("/dev/stdout", :missing)
+    :not_a_pipe => set_stream("/dev/stdout", :file)
     :shared_pipe => share_the_pipe()
   }
 
