@@ -60,10 +60,10 @@ fn carries_reports(output: io.Stat) -> Bool {
   errors is some(stat) and stat.is_same_file(output)
 }
 
-// Whether standard output has been found to be a pipe, or not to be one.
-spec fn has_checked_output(is_pipe: Bool) -> Bool {
+// Whether standard output has been found, and is something other than a pipe.
+spec fn has_found_other_output() -> Bool {
   any io.stat(path) returned found {
-    path == output_path and (found is some(stat) and stat.kind is :pipe) == is_pipe
+    path == output_path and found is some(output) and output.kind is not :pipe
   }
 }
 
@@ -90,7 +90,7 @@ pub fn deliver(secret: Secret, _approval: Approval) fails io.Error | NotAPipe | 
   claim before io.write_stdout(_) { has_found_pipe(is_shared: false) }
 
   // Only the streams can make this fail, so a failure tells nothing about the secret.
-  claim if fails NotAPipe(_) { has_checked_output(is_pipe: false) }
+  claim if fails NotAPipe(_) { has_found_other_output() }
   claim if fails SharedPipe(_) { has_found_pipe(is_shared: true) }
   claim if fails io.Error(error) {
     (any io.stat(path) failed cause { path == output_path and cause == error })
