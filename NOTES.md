@@ -8,8 +8,6 @@
 - **Who protects the files?** The spec has no hardware that vouches for the log, and no encryption
   of the stored secret. So whoever can write the log or the policy, or read the secret's file, can
   get the secret.
-- **Does the appliance have /dev/stdout when it unlocks?** On Linux that needs /proc. Without it, a
-  good boot ends with exit code 3. An option that names the pipe would avoid this too.
 - **Should a log mark its end, or have a largest size?** It does neither. So one that's cut off
   after a whole line, as when a pipe's writer dies, is judged as a shorter boot. An endless one,
   even the reference, ends the run with no report when memory runs out (exit code 102).
@@ -48,3 +46,6 @@
   policy or the reference of a release, under any name.
 - If the secret's file is missing, a refusal is reported as usual. If the system can't look it up at
   all, no input can be told from it, so the run ends with that error and no report.
+- A /dev/stdout whose links form a loop counts as missing. Any other failure to look it up is
+  reported in the system's words, with exit code 3.
+- The streams are checked after the secret is read, so a missing or empty secret is reported first.

@@ -37,12 +37,18 @@ if /dev/stderr shows that to be the same pipe, as after `2>&1 | tee`. To keep th
 `2> boot.txt`. The program can't know who reads any other pipe: if standard output is a container's
 log, and standard error is a different pipe, the secret goes into that log.
 
+**An early boot image** needs /dev/stdout and /dev/stderr to lead to the program's own streams. On
+Linux, mount /proc, and link them to /proc/self/fd/1 and /proc/self/fd/2. Without /dev/stdout, a good
+boot ends with exit code 3, and says that it's missing. Without /dev/stderr, a shared pipe isn't
+noticed, and gets the secret. If a standard stream is closed, the image needs /dev/null too, or the
+program exits with 2 before it starts.
+
 | Exit code | Meaning |
 |-|-|
 | 0 | The secret or the policy was written |
 | 1 | The boot matches no policy set |
 | 2 | An argument or a file is wrong. A bad line is given by its number |
-| 3 | The output couldn't be written, or the secret's isn't a pipe of its own |
+| 3 | The output couldn't be written, or the secret's can't be checked or isn't a pipe of its own |
 
 ## Files
 A **log** has a line `STAGE REGISTER DIGEST` for each event: one word, a number from 0 to 15, and 64
@@ -57,8 +63,10 @@ line and then its set, so you can append that whether or not the file ends with 
 **Proved,** from the bytes that are read from the named files to the bytes that are written:
 - The secret is read and written only after the log replays to every value of one set in the policy.
 - A boot that matches a set gets the secret, unless a file can't be read or isn't valid, the log or
-  the policy is the secret's file, the secret is empty, or the output isn't a pipe, is standard
-  error's pipe, or fails.
+  the policy is the secret's file, the secret is empty, or the output can't be looked up, isn't a
+  pipe, is standard error's pipe, or fails.
+- It says that /dev/stdout is missing, that the output isn't a pipe, or that the pipe is shared,
+  only if that's what it found.
 - What a release writes is the bytes of the `--secret` file, once, and only after /dev/stdout was
   found to be a pipe, and /dev/stderr was found not to be that pipe or couldn't be looked up.
 - A release's reports and errors tell nothing about the secret, except that it's empty or the system

@@ -192,6 +192,8 @@ fn release_secret(options: ReleaseOptions) uses files.read, Stdout.write_unbuffe
   secret = load_secret(options.secret.path())
   release.deliver(secret, approval) catch e {
     fail match e {
+      release.MissingOutput(_) =>
+        Failure.write_failed("/dev/stdout is missing, so standard output can't be checked")
       release.NotAPipe(_) =>
         Failure.write_failed("standard output has to be a pipe to the unlocker")
       release.SharedPipe(_) => Failure.write_failed(

@@ -137,7 +137,9 @@ spec fn words_release_error(failure: Failure, secret: Path) -> Bool {
       or any release.load(_) failed cause {
         cause is io.Error(error) and message == error.unquoted()
       }
-    :write_failed(message) => (release.deliver failed release.NotAPipe(_)
+    :write_failed(message) => (release.deliver failed release.MissingOutput(_)
+        and message == "/dev/stdout is missing, so standard output can't be checked")
+      or (release.deliver failed release.NotAPipe(_)
         and message == "standard output has to be a pipe to the unlocker")
       or (release.deliver failed release.SharedPipe(_)
         and message

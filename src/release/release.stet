@@ -13,6 +13,7 @@ pub sealed Hidden
 pub type Secret = Hidden<List<u8>>
 
 pub data EmptySecret {}
+pub data MissingOutput {}
 pub data NotAPipe {}
 pub data SharedPipe {}
 
@@ -54,10 +55,21 @@ pub fn load(path: Path) -> Secret fails io.Error | EmptySecret {
   Hidden(bytes)
 }
 
+// The system gives `invalid` for links that form a loop, and so lead nowhere.
+fn find_output() -> io.Stat? {
+  io.stat(output_path) catch io.Error { reason: :invalid, .. } { none }
+}
+
 // A standard error that can't be looked up doesn't stop a release.
 fn carries_reports(output: io.Stat) -> Bool {
   errors = io.stat(errors_path) catch _ { return false }
   errors is some(stat) and stat.is_same_file(output)
+}
+
+// Whether standard output's name has been found to be missing, or to lead nowhere.
+spec fn has_found_no_output() -> Bool {
+  (any io.stat(path) returned found { path == output_path and found is none })
+    or any io.stat(path) failed error { path == output_path and error.reason is :invalid }
 }
 
 // Whether standard output has been found, and is something other than a pipe.
@@ -86,10 +98,12 @@ spec fn has_found_pipe(is_shared: Bool) -> Bool {
   }
 }
 
-pub fn deliver(secret: Secret, _approval: Approval) fails io.Error | NotAPipe | SharedPipe {
+pub fn deliver(secret: Secret, _approval: Approval)
+    fails io.Error | MissingOutput | NotAPipe | SharedPipe {
   claim before io.write_stdout(_) { has_found_pipe(is_shared: false) }
 
   // Only the streams can make this fail, so a failure tells nothing about the secret.
+  claim (fails MissingOutput(_)) == has_found_no_output()
   claim if fails NotAPipe(_) { has_found_other_output() }
   claim if fails SharedPipe(_) { has_found_pipe(is_shared: true) }
   claim if fails io.Error(error) {
@@ -101,8 +115,9 @@ pub fn deliver(secret: Secret, _approval: Approval) fails io.Error | NotAPipe | 
   claim io.write_stdout.calls.size <= 1
   claim never uses Stdout except [io.write_stdout]
 
+  output = find_output() else fail MissingOutput {}
+
   // A terminal would show the secret, and a file or a service manager's socket would keep it.
-  output = io.stat(output_path) else fail NotAPipe {}
   if output.kind is not :pipe { fail NotAPipe {} }
   if carries_reports(output) { fail SharedPipe {} }
 
