@@ -1,25 +1,15 @@
 # Notes
 
 ## Open questions about the spec
-- **May a policy set leave a register unchecked?** "Every register in some policy set" could mean
-  all sixteen, or those that the set lists. Here a set has to list all sixteen, so that a lost line
-  can't loosen it, but its author may give a register the value `any`. A computed set never does.
-- **Which hash?** The spec names none. It's SHA-256, for the registers and the digests.
-- **Who protects the files?** The spec has no hardware that vouches for the log, and no encryption
-  of the stored secret. So whoever can write the log or the policy, or read the secret's file, can
-  get the secret.
-- **Should a log mark its end, or have a largest size?** It does neither. So one that's cut off
-  after a whole line, as when a pipe's writer dies, is judged as a shorter boot. An endless one,
-  even the reference, ends the run with no report when memory runs out (exit code 102).
-- **Should `policy` be told which file is the secret?** It isn't. Given that file by mistake, it
-  shows the number of a bad line, or hashes of the secret if that reads as a log.
+None.
 
 ## Rules that must always hold
 1. My secret is written only when every register of one policy set matches the boot. Matching a
    part of one set and a part of another isn't enough.
 2. A boot that matches any set gets the secret, byte for byte, on a pipe of its own.
 3. My secret goes to the unlocker's pipe and nowhere else. It's never in a report or an error, and
-   is never written to the pipe that carries my reports.
+   is never written to the pipe that carries my reports. That takes a /dev/stderr, since a standard
+   error that can't be looked up doesn't stop a release.
 4. Registers start as zeros, and an event changes only the register that it names, to the hash of
    the old value followed by the digest.
 5. A refusal names exactly the registers that differ, and the earliest event whose register index
@@ -31,6 +21,10 @@
    that it accepted before, the new boot, and no boot with other registers.
 
 ## Other rules
+- A set lists all sixteen registers so that a lost line can't loosen it. A computed set never has
+  `any`.
+- Given the secret's file by mistake, `policy` shows the number of a bad line, or hashes of the
+  secret if that reads as a log.
 - Events are compared with the reference by their position, and stage names are ignored. If one log
   is the start of the other, they depart where the shorter one ends.
 - Only the registers decide a release, so events for different registers may come in another order.

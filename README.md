@@ -7,6 +7,7 @@ secret is written to a pipe. Otherwise it reports the registers that differ, and
 which the log departs from a known-good one.
 
 It trusts its files: the boot chain has to protect the log, the policy and the stored secret.
+Whoever can write either of the first two, or read the third, can get the secret.
 
 ## Running it
 Build it with `stet release -o out/bootgate`, and put that folder on your PATH. Then:
@@ -32,16 +33,18 @@ unlock next.log  # prints the secret
 ```
 
 The secret goes to standard output, byte for byte, and only if /dev/stdout shows that to be a pipe.
-For a named pipe, use `> FIFO`. Reports and errors go to standard error, so the secret is withheld
-if /dev/stderr shows that to be the same pipe, as after `2>&1 | tee`. To keep the reports, use
-`2> boot.txt`. The program can't know who reads any other pipe: if standard output is a container's
-log, and standard error is a different pipe, the secret goes into that log.
+No option names the pipe, so for a named one, use `> FIFO`.
+
+Reports and errors go to standard error, so the secret is withheld if /dev/stderr shows that to be
+the same pipe, as after `2>&1 | tee`. To keep the reports, use `2> boot.txt`. The program can't know
+who reads any other pipe: if standard output is a container's log, and standard error is a different
+pipe, the secret goes into that log.
 
 **An early boot image** needs /dev/stdout and /dev/stderr to lead to the program's own streams. On
-Linux, mount /proc, and link them to /proc/self/fd/1 and /proc/self/fd/2. Without /dev/stdout, a good
-boot ends with exit code 3, and says that it's missing. Without /dev/stderr, a shared pipe isn't
-noticed, and gets the secret. If a standard stream is closed, the image needs /dev/null too, or the
-program exits with 2 before it starts.
+Linux, mount /proc, and link them to /proc/self/fd/1 and /proc/self/fd/2. Without /dev/stdout, a
+good boot ends with exit code 3, and says that it's missing. Without /dev/stderr, a shared pipe
+isn't noticed, and gets the secret. If a standard stream is closed, the image needs /dev/null too,
+or the program exits with 2 before it starts.
 
 | Exit code | Meaning |
 |-|-|
@@ -52,7 +55,9 @@ program exits with 2 before it starts.
 
 ## Files
 A **log** has a line `STAGE REGISTER DIGEST` for each event: one word, a number from 0 to 15, and 64
-hex digits. Blank lines are skipped, and there are no comments.
+hex digits. Blank lines are skipped, and there are no comments. A log has no end mark, so one that's
+cut off after a whole line is judged as a shorter boot. It has no largest size, so an endless one,
+even the reference, ends the run with no report when memory runs out (exit code 102).
 
 A **policy** has one or more sets. Each is a line `set NAME`, and then sixteen lines
 `REGISTER VALUE`, for registers 0 to 15 in order. A value is 64 hex digits, or `any` to leave that
@@ -104,6 +109,6 @@ or output.
 **Only tested:** which line of a bad policy is blamed, which problem is given for a bad line of
 either file, which characters beyond ASCII a set's name may have, and the exact layout of a computed
 set. Whole runs are compared with a simple model, and with each other under different secrets. The
-built program is run on real pipes, on inputs that are swapped for the secret as it runs, on a
-policy of 10,000 sets, and against Python's hashlib on a million events, which take under a second
-and 300 MB.
+built program is run on real pipes, with each kind of standard error, in a root folder with no /dev
+(if the tests run as root), on inputs that are swapped for the secret as it runs, on a policy of
+10,000 sets, and against Python's hashlib on a million events, which take under a second and 300 MB.
