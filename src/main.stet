@@ -2,7 +2,7 @@
 must wipe memory
 must not panic
 
-part terms
+part terms, proofs/added_set
 
 import cli
 import io
