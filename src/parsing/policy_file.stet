@@ -7,20 +7,14 @@ part proofs/round_trip, proofs/appending
 import codec
 import policy { Expected, RegisterSet, SetName, is_word }
 import replay { Digest, Register, register_count }
-import ./fields { InvalidLine, Problem, parse_digest, parse_register }
+import ./fields { InvalidLine, parse_digest, parse_register }
+import ./rows { Line, Row, rows_of, significant_lines }
 
 const lines_per_set = 1 + register_count
 
 pub data NoSets {}
 
-// The format, for the claims. A row is the words of a line that's neither blank nor a comment.
-type Row = List<List<u8>>
-
-spec fn rows_of(lines: [List<u8>]) -> List<Row> {
-  lines.map(line => line.word_list()).filter(words => words.size > 0 and words[0].first() != '#')
-}
-
-// Each set has seventeen rows, though the last may be cut short.
+// The format, for the claims. Each set has seventeen rows, though the last may be cut short.
 spec fn rows_of_set(rows: [Row], at: Int) -> [Row] {
   rows[(17 * at).clamp(0, rows.size)..(17 * at + 17).clamp(0, rows.size)]
 }
@@ -97,29 +91,6 @@ pub proof fn policies_join(text: [u8], sets: [RegisterSet], more: [u8], added: [
 
   rows_join(text, more)
   sets_join(rows_of(text.line_list()), sets, rows_of(more.line_list()), added)
-}
-
-// A line that's neither blank nor a comment.
-data Line { number: Int, words: List<[u8]> }
-
-fn Line.invalid(self, problem: Problem) -> InvalidLine {
-  InvalidLine { line_number: @number, problem }
-}
-
-fn significant_lines(text: [u8]) -> List<Line> {
-  claim result.map(line => line.words) == rows_of(text.line_list())
-
-  var lines = List<Line>()
-  for at, line in text.lines() {
-    invariant lines.map(kept => kept.words) == rows_of(text.line_list()[..at])
-
-    words = line.words().list()
-    if words.first() is some(first) and not first.starts_with("#") {
-      lines.push(Line { number: at + 1, words })
-    }
-  }
-
-  lines
 }
 
 fn parse_heading(line: Line) -> SetName? {

@@ -1,3 +1,5 @@
+import ./fields { Problem }
+
 const digest: Text = "ab".repeat(32)
 
 // The lines of a set that checks only register 7.
