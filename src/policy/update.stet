@@ -1,0 +1,90 @@
+// Updates to a trusted log, and the combinations in which they may be installed.
+pub module
+
+import replay { Digest, Event }
+import ./policy { SetName }
+
+pub const max_updates = 12
+
+// An update maps each digest that it replaces to the new one.
+pub data Update { name: SetName, replacements: Map<Digest, Digest> }
+
+pub type Updates = List<Update> where it.size <= max_updates
+
+// Some of the updates, as a binary number whose lowest bit is the first update.
+pub type Choice = Int where 0 <= it < 1 << max_updates
+
+pub const no_update: Choice = 0
+
+pub fn is_chosen(choice: Choice, at: Int) -> Bool {
+  0 <= at < max_updates and (choice >> at) % 2 == 1
+}
+
+pub spec fn are_rivals(first: Update, second: Update) -> Bool {
+  any digest, _ in first.replacements { second.replacements.has(digest) }
+}
+
+// Whether this is a choice among these updates that holds no two rivals.
+pub spec fn is_combination(updates: Updates, choice: Choice) -> Bool {
+  choice < 1 << updates.size and every second in 0..updates.size {
+    every first in 0..second {
+      if is_chosen(choice, first) and is_chosen(choice, second) {
+        not are_rivals(updates[first], updates[second])
+      }
+    }
+  }
+}
+
+// Whether these are all of the combinations, once each and in order.
+pub spec fn are_combinations(updates: Updates, choices: [Choice]) -> Bool {
+  (every choice: Choice { choices.has(choice) == is_combination(updates, choice) })
+    and every later in 0..choices.size {
+      every earlier in 0..later { choices[earlier] < choices[later] }
+    }
+}
+
+pub fn combinations(updates: Updates) -> List<Choice> {
+  claim are_combinations(updates, result)
+  claim result.first() == no_update
+
+  var choices = List<Choice>()
+  for choice in 0..1 << updates.size { choices.push(choice) }
+
+  for second in 0..updates.size {
+    for first in 0..second {
+      if updates[first].replacements.any((digest, _) => updates[second].replacements.has(digest)) {
+        choices.retain(choice => not (is_chosen(choice, first) and is_chosen(choice, second)))
+      }
+    }
+  }
+
+  choices
+}
+
+// The digest that an event of the trusted log has once the chosen updates are applied.
+pub fn digest_under(updates: Updates, choice: Choice, digest: Digest) -> Digest {
+  claim if is_combination(updates, choice) {
+    every at, update in updates {
+      if is_chosen(choice, at) and update.replacements.get(digest) is some(new) { result == new }
+    }
+  }
+
+  claim result == digest
+    or any at, update in updates { is_chosen(choice, at) and update.replacements.has(digest) }
+
+  for at, update in updates {
+    if is_chosen(choice, at) and update.replacements.get(digest) is some(new) { return new }
+  }
+
+  digest
+}
+
+pub spec fn updated(log: [Event], updates: Updates, choice: Choice) -> List<Event> {
+  log.map(event => Event { ..event, digest: digest_under(updates, choice, event.digest) })
+}
+
+pub fn apply(log: [Event], updates: Updates, choice: Choice) -> List<Event> {
+  claim result == updated(log, updates, choice)
+
+  log.map(event => Event { ..event, digest: digest_under(updates, choice, event.digest) })
+}
