@@ -1,4 +1,4 @@
-// The fields that logs and policies share, and what can be wrong with a line of either.
+// The fields that the files share, and what can be wrong with a line of any of them.
 pub module
 
 import codec
@@ -13,6 +13,11 @@ pub table Problem | message: Str {
   wrong_register  | "a set has to list registers 0 to 15 in order"
   incomplete_set  | "this set doesn't list all sixteen registers"
   unchecked_set   | "this set checks no register, so it would accept every boot"
+  bad_update      | "expected a name of one word, an old digest and a new digest"
+  unknown_digest  | "no event of the trusted log has the old digest"
+  same_digest     | "the new digest is the same as the old one"
+  repeated_digest | "this update already replaces the old digest"
+  extra_update    | "there can't be more than twelve updates"
 }
 
 // This holds nothing from the file, which could be the secret, named in the wrong place.

@@ -8,6 +8,14 @@ internal spec fn rows_of(lines: [List<u8>]) -> List<Row> {
   lines.map(line => line.word_list()).filter(words => words.size > 0 and words[0].first() != '#')
 }
 
+// Whether the text's line of this number is its row at this position.
+internal spec fn is_line_of_row(text: [u8], line_number: Int, at: Int) -> Bool {
+  lines = text.line_list()
+  1 <= line_number <= lines.size
+    and rows_of(lines[..line_number - 1]).size == at
+    and rows_of(lines[..line_number]).size == at + 1
+}
+
 // A line that's neither blank nor a comment.
 internal data Line { number: Int, words: List<[u8]> }
 
@@ -17,6 +25,7 @@ internal fn Line.invalid(self, problem: Problem) -> InvalidLine {
 
 internal fn significant_lines(text: [u8]) -> List<Line> {
   claim result.map(line => line.words) == rows_of(text.line_list())
+  claim every at, line in result { is_line_of_row(text, line.number, at) }
 
   var lines = List<Line>()
   for at, line in text.lines() {
