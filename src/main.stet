@@ -2,7 +2,7 @@
 must wipe memory
 must not panic
 
-part terms, proofs/added_set
+part terms, proofs/added_sets
 
 import cli
 import io
@@ -14,6 +14,8 @@ import system
 import parsing/fields { InvalidLine }
 import parsing/log_file
 import parsing/policy_file
+import parsing/updates_file
+import policy/update { Choice, Updates }
 import ./report
 
 // The claims on `release_secret` cover every read and write of the secret.
@@ -24,7 +26,7 @@ claim never uses files except [release_secret, print_policy]
 // Releases a disk secret only if the machine booted the expected components.
 type Command =
   | release(ReleaseOptions)  // write the secret to a pipe if the boot matches the policy
-  | policy(log: cli.File, PolicyOptions)  // print a policy set that accepts a trusted log
+  | policy(log: cli.File, PolicyOptions)  // print policy sets that accept a trusted log
 
 data ReleaseOptions {
   log: cli.File,        // this boot's event log
@@ -35,6 +37,7 @@ data ReleaseOptions {
 
 data PolicyOptions {
   name: SetName = "trusted",  // what reports call the set
+  updates: cli.File?,         // updates to the log, with a set for each combination of them
 }
 
 Command is cli.Cli
@@ -101,6 +104,16 @@ fn read_policy(path: Path, secret: Path) -> List<RegisterSet> {
       policy_file.NoSets(_) => Failure.bad_input("{path.display()}: no policy sets")
     }
   }
+}
+
+fn read_updates(path: Path, trusted: [Event], secret: Path?) -> Updates {
+  claim if succeeds { has_read_updates(path, trusted, result) }
+  claim if fails failure {
+    failure is :bad_input(message) and is_updates_error(path, trusted, secret, message)
+  }
+
+  text = read_file(path, secret)
+  updates_file.parse(text, trusted) catch InvalidLine(invalid) { fail invalid_line(path, invalid) }
 }
 
 fn load_secret(path: Path) -> release.Secret {
@@ -204,32 +217,27 @@ fn release_secret(options: ReleaseOptions) uses files.read, Stdout.write_unbuffe
   }
 }
 
-fn policy_for(boot: [Event], name: SetName) -> Text {
-  claim accepts_only(result, name, boot)
-  claim adds_only(result, boot)
+fn policy_for(boot: [Event], updates: Updates, name: SetName) -> Text {
+  claim accepts_only(result, name, boot, updates)
+  claim adds_only(result, boot, updates)
 
-  trusted = replay.registers_after(boot)
-  set = RegisterSet.exactly(name, trusted)
-  text = policy_file.format(set)
-  prove every sets: List<RegisterSet> {
-    if policy_file.are_sets_of(text, sets) { sets.size == 1 and identical(sets[0], set) }
-  } by {
-    policy_file.has_one_reading(text, sets, [set])
+  var text = ""
+  for choice in update.combinations(updates) {
+    set = RegisterSet.exactly(
+      update.set_name(name, updates, choice),
+      update.registers_under(boot, updates, choice),
+    )
+    text.add(policy_file.format(set))
   }
-
-  proof adds_one_set(text, set, boot)
 
   text
 }
 
-fn print_policy(log: Path, name: SetName) uses files.read, Stdout.write_unbuffered {
-  // It prints a policy for the log's boot, once, and nothing else.
+fn print_policy(log: Path, options: PolicyOptions) uses files.read, Stdout.write_unbuffered {
+  // It prints a policy for the log's boot under the named updates, once, and nothing else.
   claim before io.write_stdout(text) {
     any read_log(_, _) returned events {
-      has_read_log(log, events)
-        and events.size > 0
-        and accepts_only(text, name, events)
-        and adds_only(text, events)
+      has_read_log(log, events) and events.size > 0 and is_policy_for(text, events, options)
     }
   }
 
@@ -237,17 +245,26 @@ fn print_policy(log: Path, name: SetName) uses files.read, Stdout.write_unbuffer
   claim if succeeds { io.write_stdout returned _ }
   claim never uses Stdout except [io.write_stdout]
 
-  // Any valid log that has an event gets a policy, unless the output is at fault.
+  // Any valid log that has an event gets a policy, unless the updates or the output are at fault.
   claim if fails failure {
     match failure {
       :refused(_) => false
-      :bad_input(message) => is_log_error(log, none, message) or has_read_log(log, [])
+      :bad_input(message) => is_log_error(log, none, message)
+        or has_read_log(log, [])
+        or has_bad_updates(log, options, message)
       :write_failed(_) => io.write_stdout failed _
     }
   }
 
-  // It reads only the log, and only once.
-  claim before read_file(path, _) { path == log and read_file never called }
+  // It reads only the log and then any updates, and each only once.
+  claim before read_file(path, _) {
+    match read_file.calls.size {
+      0 => path == log
+      1 => options.updates is some(file) and path == file.path()
+      else => false
+    }
+  }
+
   claim never uses files except [read_file]
 
   events = read_log(log, secret: none)
@@ -257,15 +274,20 @@ fn print_policy(log: Path, name: SetName) uses files.read, Stdout.write_unbuffer
     )
   }
 
-  io.write_stdout(policy_for(events, name)) catch e {
+  updates: Updates = match options.updates {
+    some(file) => read_updates(file.path(), events, secret: none)
+    none => []
+  }
+
+  io.write_stdout(policy_for(events, updates, options.name)) catch e {
     fail Failure.write_failed("couldn't write the policy: {e.unquoted()}")
   }
 }
 
 fn run(command: Command) {
   claim before release_secret(options) { identical(command, :release(options)) }
-  claim before print_policy(path, name) {
-    command is :policy(log, options) and path == log.path() and name == options.name
+  claim before print_policy(path, given) {
+    command is :policy(log, options) and path == log.path() and identical(given, options)
   }
 
   claim release_secret.calls.size + print_policy.calls.size <= 1
@@ -277,7 +299,7 @@ fn run(command: Command) {
 
   match command {
     :release(options) => release_secret(options)
-    :policy(log, options) => print_policy(log.path(), options.name)
+    :policy(log, options) => print_policy(log.path(), options)
   }
 }
 

@@ -13,6 +13,13 @@ spec fn has_read_policy(path: Path, sets: [RegisterSet]) -> Bool {
   }
 }
 
+// Whether the file has been read, and has just these updates to the trusted log.
+spec fn has_read_updates(path: Path, trusted: [Event], updates: Updates) -> Bool {
+  any read_file(_, _) returned text {
+    has_read(path, text) and updates_file.are_updates_of(text, trusted, updates)
+  }
+}
+
 spec fn replays_to(log: [Event], registers: Registers) -> Bool {
   every register: Register { registers[register][..] == replay.value_after(log, register) }
 }
@@ -94,6 +101,24 @@ spec fn is_policy_error(path: Path, secret: Path, message: Str) -> Bool {
   }
 }
 
+// Whether the updates couldn't be read, or the message gives the number of their first bad line.
+spec fn is_updates_error(path: Path, trusted: [Event], secret: Path?, message: Str) -> Bool {
+  is_read_error(path, secret, message) or any updates_file.parse(text, _) failed invalid {
+    has_read(path, text)
+      and updates_file.is_first_bad_line(text, trusted, invalid.line_number)
+      and names_line(message, path, invalid)
+  }
+}
+
+// Whether the log is valid and has an event, and something is really wrong with its updates.
+spec fn has_bad_updates(log: Path, options: PolicyOptions, message: Str) -> Bool {
+  options.updates is some(file) and any read_log(_, _) returned events {
+    has_read_log(log, events)
+      and events.size > 0
+      and is_updates_error(file.path(), events, none, message)
+  }
+}
+
 // Whether something is really wrong with the log's file or the policy's.
 spec fn is_input_error(options: ReleaseOptions, message: Str) -> Bool {
   is_log_error(options.log.path(), options.secret.path(), message)
@@ -150,28 +175,64 @@ spec fn words_release_error(failure: Failure, secret: Path) -> Bool {
   }
 }
 
-// Whether the text reads as one set of this name, which matches this boot's registers and no
-// others.
-spec fn accepts_only(text: [u8], name: SetName, boot: [Event]) -> Bool {
+// Whether the text is a policy for the boot under the named file's updates, or else under none.
+spec fn is_policy_for(text: [u8], boot: [Event], options: PolicyOptions) -> Bool {
+  match options.updates {
+    none => accepts_only(text, options.name, boot, []) and adds_only(text, boot, [])
+    some(file) => any read_updates(_, _, _) returned updates {
+      has_read_updates(file.path(), boot, updates)
+        and accepts_only(text, options.name, boot, updates)
+        and adds_only(text, boot, updates)
+    }
+  }
+}
+
+// Whether the set has the choice's name, and matches the boot's registers under it and no others.
+spec fn is_set_for(
+  set: RegisterSet,
+  name: SetName,
+  boot: [Event],
+  updates: Updates,
+  choice: Choice,
+) -> Bool {
+  set.name.bytes
+      == name.bytes + update.chosen_names(updates, choice).flat_map(chosen => ['+'] + chosen.bytes)
+    and every registers: Registers {
+      policy.matches(set, registers) == replays_to(update.updated(boot, updates, choice), registers)
+    }
+}
+
+// Whether the text reads as one set for each combination, in order.
+spec fn accepts_only(text: [u8], name: SetName, boot: [Event], updates: Updates) -> Bool {
   policy_file.is_policy(text) and every sets: List<RegisterSet> {
     if policy_file.are_sets_of(text, sets) {
-      sets.size == 1 and sets[0].name == name and every registers: Registers {
-        policy.matches(sets[0], registers) == replays_to(boot, registers)
+      any choices: List<Choice> {
+        update.are_combinations(updates, choices)
+          and sets.size == choices.size
+          and every at, set in sets { is_set_for(set, name, boot, updates, choices[at]) }
       }
     }
   }
 }
 
+// Whether these are the boot's registers under some combination.
+spec fn is_updated_boot(registers: Registers, boot: [Event], updates: Updates) -> Bool {
+  any choice: Choice {
+    update.is_combination(updates, choice)
+      and replays_to(update.updated(boot, updates, choice), registers)
+  }
+}
+
 // Whether any policy is still one once the text is appended, and then accepts just the registers
-// that it did before, and this boot's.
-spec fn adds_only(text: [u8], boot: [Event]) -> Bool {
+// that it did before, and this boot's under each combination.
+spec fn adds_only(text: [u8], boot: [Event], updates: Updates) -> Bool {
   every earlier: List<u8>, before: List<RegisterSet> {
     if policy_file.is_policy(earlier) and policy_file.are_sets_of(earlier, before) {
       policy_file.is_policy(earlier + text) and every after: List<RegisterSet> {
         if policy_file.are_sets_of(earlier + text, after) {
           every registers: Registers {
             (any set in after { policy.matches(set, registers) })
-              == (replays_to(boot, registers)
+              == (is_updated_boot(registers, boot, updates)
                 or any set in before { policy.matches(set, registers) })
           }
         }

@@ -1,7 +1,7 @@
 // Updates to a trusted log, and the combinations in which they may be installed.
 pub module
 
-import replay { Digest, Event }
+import replay { Digest, Event, Register, Registers }
 import ./policy { SetName }
 
 pub const max_updates = 12
@@ -87,4 +87,32 @@ pub fn apply(log: [Event], updates: Updates, choice: Choice) -> List<Event> {
   claim result == updated(log, updates, choice)
 
   log.map(event => Event { ..event, digest: digest_under(updates, choice, event.digest) })
+}
+
+pub fn registers_under(log: [Event], updates: Updates, choice: Choice) -> Registers {
+  claim every register: Register {
+    result[register][..] == replay.value_after(updated(log, updates, choice), register)
+  }
+
+  // A log can be large, so it's only copied to be changed.
+  if choice == no_update { return replay.registers_after(log) }
+
+  replay.registers_after(apply(log, updates, choice))
+}
+
+pub spec fn chosen_names(updates: Updates, choice: Choice) -> List<Text> {
+  range_list(0, updates.size).filter(at => is_chosen(choice, at)).map(at => updates[at].name)
+}
+
+// The name, followed by `+` and the name of each chosen update.
+pub fn set_name(name: SetName, updates: Updates, choice: Choice) -> SetName {
+  claim result.bytes
+    == name.bytes + chosen_names(updates, choice).flat_map(chosen => ['+'] + chosen.bytes)
+
+  var joined = name
+  for at, update in updates {
+    if is_chosen(choice, at) { joined = "{joined}+{update.name}" }
+  }
+
+  joined
 }
