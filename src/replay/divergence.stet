@@ -11,6 +11,11 @@ spec fn agree_at(log: [Event], reference: [Event], at: Int) -> Bool {
     and log[at].digest == reference[at].digest
 }
 
+// Whether both logs have this many events, and agree on them.
+pub spec fn agree_before(log: [Event], reference: [Event], end: Int) -> Bool {
+  every at in 0..end { agree_at(log, reference, at) }
+}
+
 pub spec fn is_first_divergence(log: [Event], reference: [Event], first: Int) -> Bool {
   0 <= first < max(log.size, reference.size)
     and not agree_at(log, reference, first)

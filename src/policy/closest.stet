@@ -1,0 +1,46 @@
+// Finds the combination of updates that explains the most of a boot's log.
+pub module
+
+import replay { Event }
+import replay/divergence { agree_before }
+import ./update { Choice, Updates, combinations, digest_under, is_combination, updated }
+
+// Whether this combination agrees with the log for some number of events, while none agrees for
+// more, and no earlier one for as many.
+pub spec fn is_closest(
+  log: [Event],
+  reference: [Event],
+  updates: Updates,
+  closest: Choice,
+) -> Bool {
+  is_combination(updates, closest) and any count in 0..=log.size {
+    agree_before(log, updated(reference, updates, closest), count) and every other: Choice {
+      if is_combination(updates, other) {
+        not agree_before(log, updated(reference, updates, other), count + 1)
+          and (other >= closest or not agree_before(log, updated(reference, updates, other), count))
+      }
+    }
+  }
+}
+
+// This goes through the log once, and not once for each of up to 4,096 combinations. Only an event
+// that some update replaces can tell them apart.
+pub fn combination(log: [Event], reference: [Event], updates: Updates) -> Choice {
+  claim is_closest(log, reference, updates, result)
+
+  var agreeing = combinations(updates)
+  for at, event in log {
+    known = reference.get(at) else break
+    if event.register != known.register { break }
+
+    if updates.any(update => update.replacements.has(known.digest)) {
+      left = agreeing.filter(choice => digest_under(updates, choice, known.digest) == event.digest)
+      if left.is_empty() { break }
+      agreeing = left
+    } else if event.digest != known.digest {
+      break
+    }
+  }
+
+  agreeing[0]
+}
