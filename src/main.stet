@@ -33,6 +33,7 @@ data ReleaseOptions {
   policy: cli.File,     // the acceptable sets of register values
   reference: cli.File,  // a known-good log, which is read only to explain a refusal
   secret: cli.File,     // the stored disk secret
+  updates: cli.File?,   // updates to the reference, which are read only to explain a refusal
 }
 
 data PolicyOptions {
@@ -129,11 +130,30 @@ fn load_secret(path: Path) -> release.Secret {
 fn explain_departure(log: [Event], options: ReleaseOptions) -> List<Text> {
   claim succeeds and compares_with_reference(result, log, options)
 
-  {
-    report.departure(log, read_log(options.reference.path(), options.secret.path()))
-  } catch Failure.bad_input(message) {
-    ["the reference can't be compared: {printf.replace_control_chars(message)}"]
+  reference = read_log(
+    options.reference.path(),
+    options.secret.path(),
+  ) catch Failure.bad_input(message) {
+    return ["the reference can't be compared: {printf.replace_control_chars(message)}"]
   }
+
+  report.departure(log, reference) + explain_updates(log, reference, options)
+}
+
+// Updates that can't be read are noted too.
+fn explain_updates(log: [Event], reference: [Event], options: ReleaseOptions) -> List<Text> {
+  claim succeeds and compares_with_updates(result, log, reference, options)
+
+  file = options.updates else return []
+  updates = read_updates(
+    file.path(),
+    reference,
+    options.secret.path(),
+  ) catch Failure.bad_input(message) {
+    return ["the updates can't be used: {printf.replace_control_chars(message)}"]
+  }
+
+  report.departure_with_updates(log, reference, updates)
 }
 
 // With no port for messages here, all that can be reported is the failure.
@@ -155,16 +175,17 @@ fn release_secret(options: ReleaseOptions) uses files.read, Stdout.write_unbuffe
 
   claim if fails Failure.write_failed(_) { release.deliver failed _ }
 
-  // A refusal is about the boot that was judged, and the reference that was named.
+  // A refusal is about the boot that was judged, and the reference and updates that were named.
   claim if fails Failure.refused(lines) { is_report_of_boot(lines, options) }
 
-  // Each input is read once, since a pipe is empty the second time. The reference can't stop a
-  // boot that matches, since it isn't read then.
+  // Each input is read once, since a pipe is empty the second time. The reference and the updates
+  // can't stop a boot that matches, since they aren't read then.
   claim before read_file(path, _) {
     match read_file.calls.size {
       0 => path == options.log.path()
       1 => path == options.policy.path()
       2 => path == options.reference.path() and policy.approve returned none
+      3 => options.updates is some(file) and path == file.path() and policy.approve returned none
       else => false
     }
   }

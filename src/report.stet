@@ -3,7 +3,9 @@ import codec
 import policy { RegisterSet }
 import printf
 import replay { Event, Registers }
-import replay/divergence { agree_throughout, first_divergence, is_first_divergence }
+import policy/closest { is_closest }
+import policy/update { Choice, Updates, no_update }
+import replay/divergence { agree_before, agree_throughout, first_divergence, is_first_divergence }
 
 // What the report says of a register that differs from the set.
 spec fn register_lines(set: RegisterSet, registers: Registers, register: Int) -> List<Text> {
@@ -79,6 +81,69 @@ pub fn departure(log: [Event], reference: [Event]) -> List<Text> {
     "the log first departs from the reference at event {at + 1}:",
     "  log        {describe(log.get(at))}",
     "  reference  {describe(reference.get(at))}",
+  ]
+}
+
+// Whether the lines name the chosen updates, and compare the log with the reference under them.
+spec fn shows_choice(
+  lines: [Text],
+  log: [Event],
+  reference: [Event],
+  updates: Updates,
+  choice: Choice,
+) -> Bool {
+  if choice == no_update { return lines == ["no update explains more of the log"] }
+
+  names = update.chosen_names(updates, choice).join("+")
+  expected = update.updated(reference, updates, choice)
+  if agree_throughout(log, expected) {
+    return lines == ["the log is the reference with {names}, which the policy doesn't accept"]
+  }
+
+  lines.size == 3 and any at in 0..max(log.size, expected.size) {
+    is_first_divergence(log, expected, at)
+      and lines[0] == "with {names}, the log first departs from the reference at event {at + 1}:"
+      and shows_event(lines[1], "  log        ", log, at)
+      and shows_event(lines[2], "  reference  ", expected, at)
+      and is_unexplained(log, reference, updates, at)
+  }
+}
+
+// Whether no combination agrees with the log up to and including the event at this position.
+spec fn is_unexplained(log: [Event], reference: [Event], updates: Updates, at: Int) -> Bool {
+  every choice: Choice {
+    if update.is_combination(updates, choice) {
+      not agree_before(log, update.updated(reference, updates, choice), at + 1)
+    }
+  }
+}
+
+pub spec fn shows_closest(
+  lines: [Text],
+  log: [Event],
+  reference: [Event],
+  updates: Updates,
+) -> Bool {
+  any choice: Choice {
+    is_closest(log, reference, updates, choice)
+      and shows_choice(lines, log, reference, updates, choice)
+  }
+}
+
+pub fn departure_with_updates(log: [Event], reference: [Event], updates: Updates) -> List<Text> {
+  claim shows_closest(result, log, reference, updates)
+
+  choice = closest.combination(log, reference, updates)
+  if choice == no_update { return ["no update explains more of the log"] }
+
+  names = update.names(updates, choice).join("+")
+  expected = update.apply(reference, updates, choice)
+  at = first_divergence(log, expected)
+    else return ["the log is the reference with {names}, which the policy doesn't accept"]
+  [
+    "with {names}, the log first departs from the reference at event {at + 1}:",
+    "  log        {describe(log.get(at))}",
+    "  reference  {describe(expected.get(at))}",
   ]
 }
 

@@ -125,11 +125,38 @@ spec fn is_input_error(options: ReleaseOptions, message: Str) -> Bool {
     or is_policy_error(options.policy.path(), options.secret.path(), message)
 }
 
-// Whether the lines say where this log departs from the reference, or why that can't be told.
+// Whether the lines say how far the named updates explain this log, or why they can't be used. If
+// none are named, there are no lines.
+spec fn compares_with_updates(
+  lines: [Text],
+  log: [Event],
+  reference: [Event],
+  options: ReleaseOptions,
+) -> Bool {
+  match options.updates {
+    none => lines.size == 0
+    some(file) => (any read_updates(_, _, _) returned updates {
+      has_read_updates(file.path(), reference, updates)
+        and report.shows_closest(lines, log, reference, updates)
+    })
+      or any read_updates(_, _, _) failed failure {
+        failure is :bad_input(message)
+          and is_updates_error(file.path(), reference, options.secret.path(), message)
+          and lines == ["the updates can't be used: {printf.replace_control_chars(message)}"]
+      }
+  }
+}
+
+// Whether the lines say where this log departs from the reference, and then what any updates
+// explain, or else just why the reference can't be compared.
 spec fn compares_with_reference(lines: [Text], log: [Event], options: ReleaseOptions) -> Bool {
   path = options.reference.path()
   (any read_log(_, _) returned reference {
-    has_read_log(path, reference) and report.shows_departure(lines, log, reference)
+    has_read_log(path, reference) and any report.departure(_, _) returned usual {
+      report.shows_departure(usual, log, reference)
+        and usual.is_prefix_of(lines)
+        and compares_with_updates(lines[usual.size..], log, reference, options)
+    }
   })
     or any read_log(_, _) failed failure {
       failure is :bad_input(message)

@@ -104,6 +104,17 @@ pub spec fn chosen_names(updates: Updates, choice: Choice) -> List<Text> {
   range_list(0, updates.size).filter(at => is_chosen(choice, at)).map(at => updates[at].name)
 }
 
+pub fn names(updates: Updates, choice: Choice) -> List<Text> {
+  claim result == chosen_names(updates, choice)
+
+  var chosen = List<Text>()
+  for at, update in updates {
+    if is_chosen(choice, at) { chosen.push(update.name) }
+  }
+
+  chosen
+}
+
 // The name, followed by `+` and the name of each chosen update.
 pub fn set_name(name: SetName, updates: Updates, choice: Choice) -> SetName {
   claim result.bytes
