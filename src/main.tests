@@ -768,3 +768,148 @@ test "a secret that reads as updates isn't shown through a link" with scenarios 
       == ["the updates can't be used: updates.txt: this is the secret's file"]
   })
 }
+
+// A model of the updates, which tries each combination in turn. With few digests, updates are often
+// rivals, and one's new digest is often another's old one.
+type Build = Int where 0 <= it <= 4
+type UpdateName = a | b | c | d
+
+data Step { slot: Slot, build: Build }
+data Change { name: UpdateName, from: Build, to: Build }
+
+fn build_digest(build: Build) -> Text { "{build}".repeat(64) }
+
+fn Step.line(self) -> Text { "stage {@slot.index} {build_digest(@build)}" }
+
+fn steps_log(steps: [Step]) -> Text { steps.map(step => step.line()).join("\n") }
+
+fn changes_text(changes: [Change]) -> Text {
+  changes
+    .map(change => "{change.name.name} {build_digest(change.from)} {build_digest(change.to)}")
+    .join("\n")
+}
+
+fn may_follow(earlier: [Change], change: Change, trusted: [Step]) -> Bool {
+  trusted.any(step => step.build == change.from)
+    and change.to != change.from
+    and not earlier.any(other => other.name == change.name and other.from == change.from)
+}
+
+fn good_changes(changes: [Change], trusted: [Step]) -> List<Change> {
+  var good = List<Change>()
+  for change in changes {
+    if may_follow(good, change, trusted) { good.push(change) }
+  }
+
+  good
+}
+
+fn model_combinations(changes: [Change]) -> List<List<UpdateName>> {
+  var names = List<UpdateName>(), choices: List<List<UpdateName>> = [[]]
+  for change in changes { names.push_unique(change.name) }
+  for name in names { choices.append(choices.map(choice => choice + [name])) }
+
+  choices.filter(choice => {
+    applied = changes.filter(change => choice.has(change.name))
+    applied.all(change => applied.count(other => other.from == change.from) == 1)
+  })
+}
+
+fn model_apply(trusted: [Step], changes: [Change], choice: [UpdateName]) -> List<Step> {
+  trusted.map(step => {
+    found = changes.first_where(change => choice.has(change.name) and change.from == step.build)
+    Step { ..step, build: found?.to else step.build }
+  })
+}
+
+fn model_register(steps: [Step], slot: Slot) -> Text {
+  var value = zeros
+  for step in steps.filter(step => step.slot == slot) {
+    bytes = codec.from_hex(value + build_digest(step.build)) else panic("both are hex")
+    value = codec.hex(sha256.sha256(bytes))
+  }
+
+  value
+}
+
+fn model_policy(trusted: [Step], changes: [Change]) -> Text {
+  model_combinations(changes)
+    .map(choice => {
+      steps = model_apply(trusted, changes, choice)
+      name = "trusted" + choice.map(update => "+{update.name}").join("")
+      "\n" + set_text(name, Slot.all.map(slot => (slot.index, model_register(steps, slot))))
+    })
+    .join("")
+}
+
+fn model_step(steps: [Step], at: Int) -> Text {
+  step = steps.get(at) else return "has no more events"
+  "line {at + 1}: {step.line()}"
+}
+
+fn model_departure(boot: [Step], steps: [Step]) -> Int {
+  if boot == steps { Int.max_value() } else { boot.common_prefix(steps).size }
+}
+
+fn model_added_lines(boot: [Step], trusted: [Step], changes: [Change]) -> List<Text> {
+  var best = List<UpdateName>(), expected = copy trusted
+  for choice in model_combinations(changes) {
+    steps = model_apply(trusted, changes, choice)
+    if model_departure(boot, steps) > model_departure(boot, expected) {
+      best = choice
+      expected = steps
+    }
+  }
+
+  names = best.map(update => "{update.name}").join("+")
+  if best.is_empty() { return ["no update explains more of the log"] }
+  if boot == expected {
+    return ["the log is the reference with {names}, which the policy doesn't accept"]
+  }
+
+  at = model_departure(boot, expected)
+  [
+    "with {names}, the log first departs from the reference at event {at + 1}:",
+    "  log        {model_step(boot, at)}",
+    "  reference  {model_step(expected, at)}",
+  ]
+}
+
+test "the sets for updates agree with a simple model" (
+  first: Step,
+  rest: List<Step>,
+  changes: List<Change>,
+) with scenarios {
+  trusted = [first] + rest
+  good = good_changes(changes, trusted)
+  with_updates(changes_text(good), () => {
+    write_file("good.log", steps_log(trusted))
+    expect run_command(policy_with_updates) == CommandResult { stdout: model_policy(trusted, good) }
+
+    if good != changes {
+      write_file("updates.txt", changes_text(changes))
+      outcome = run_command(policy_with_updates)
+      line_number = changes.common_prefix(good).size + 1
+      expect outcome.exit_code == 2 and outcome.stdout == ""
+      expect outcome.stderr.starts_with("bootgate: updates.txt: line {line_number}: ")
+    }
+  })
+}
+
+// The boot has any of the changes, even half of an update or two rivals, and may end another way.
+test "a refusal's added lines agree with a simple model" (
+  trusted: [Step; 6],
+  changes: [(Change, Bool); 8],
+  kept: u8,
+  ending: List<Step>,
+) with scenarios {
+  good = good_changes(changes.map(((change, _)) => change), trusted)
+  installed = good.filter(change => changes.has((change, true)))
+  updated = model_apply(trusted, installed, UpdateName.all)
+  with_updates(changes_text(good), () => {
+    write_file("good.log", steps_log(trusted))
+    for boot in [updated, updated.first_items(kept % 7) + ending] {
+      expect added_lines(steps_log(boot)) == model_added_lines(boot, trusted, good)
+    }
+  })
+}
