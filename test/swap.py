@@ -32,6 +32,8 @@ Path("policy").write_text(policy)
 # A report could only quote a secret that reads as a valid input.
 secret_policy = policy.replace("trusted", WORD)
 secret_log = f"{WORD} 0 {'33' * 32}\n"
+secret_updates = f"{WORD} {'11' * 32} {'22' * 32}\n"
+Path("updates").write_text(secret_updates.replace(WORD, "rom2"))
 
 # The policy is swapped while the program waits for its log.
 Path("key").write_text(secret_policy)
@@ -56,6 +58,7 @@ for option, name, secret in [
     ("log", "boot.log", secret_log),
     ("policy", "policy", secret_policy),
     ("reference", "good.log", secret_log),
+    ("updates", "updates", secret_updates),
 ]:
     Path("key").write_text(secret)
     usual = []
