@@ -242,15 +242,23 @@ fn policy_for(boot: [Event], updates: Updates, name: SetName) -> Text {
   claim accepts_only(result, name, boot, updates)
   claim adds_only(result, boot, updates)
 
+  choices = update.combinations(updates)
   var text = ""
-  for choice in update.combinations(updates) {
-    set = RegisterSet.exactly(
-      update.set_name(name, updates, choice),
-      update.registers_under(boot, updates, choice),
-    )
-    text.add(policy_file.format(set))
+  spec var sets = List<RegisterSet>()
+  for at, choice in choices {
+    invariant sets.size == at and is_printed(text, sets)
+    invariant every done, set in sets { is_set_for(set, name, boot, updates, choices[done]) }
+
+    trusted = update.registers_under(boot, updates, choice)
+    set = RegisterSet.exactly(update.set_name(name, updates, choice), trusted)
+    prove is_set_for(set, name, boot, updates, choice)
+    added = policy_file.format(set)
+    proof one_more_set(text, sets, added, set)
+    text.add(added)
+    spec sets = sets + [set]
   }
 
+  proof accepts_its_boots(text, sets, name, boot, updates, choices)
   text
 }
 

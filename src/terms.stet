@@ -153,9 +153,11 @@ spec fn compares_with_reference(lines: [Text], log: [Event], options: ReleaseOpt
   path = options.reference.path()
   (any read_log(_, _) returned reference {
     has_read_log(path, reference) and any report.departure(_, _) returned usual {
-      report.shows_departure(usual, log, reference)
-        and usual.is_prefix_of(lines)
-        and compares_with_updates(lines[usual.size..], log, reference, options)
+      any explain_updates(_, _, _) returned added {
+        lines == usual + added
+          and report.shows_departure(usual, log, reference)
+          and compares_with_updates(added, log, reference, options)
+      }
     }
   })
     or any read_log(_, _) failed failure {
@@ -166,16 +168,19 @@ spec fn compares_with_reference(lines: [Text], log: [Event], options: ReleaseOpt
 }
 
 // Whether the lines list the registers of the named log that differ from each set of the named
-// policy, and then compare that same log with the reference.
+// policy, and then compare that same log with the reference. The claim on `explain_departure` says
+// what that comparison is.
 spec fn is_report_of_boot(lines: [Text], options: ReleaseOptions) -> Bool {
   any replay.registers_after(log) returned registers {
     any read_policy(_, _) returned sets {
-      listed = report.policy_lines(sets, registers)
-      has_read_log(options.log.path(), log)
-        and has_read_policy(options.policy.path(), sets)
-        and replays_to(log, registers)
-        and listed.is_prefix_of(lines)
-        and compares_with_reference(lines[listed.size..], log, options)
+      any explain_departure(booted, given) returned compared {
+        has_read_log(options.log.path(), log)
+          and has_read_policy(options.policy.path(), sets)
+          and replays_to(log, registers)
+          and booted == log
+          and identical(given, options)
+          and lines == report.policy_lines(sets, registers) + compared
+      }
     }
   }
 }

@@ -2,11 +2,13 @@
 // that share a name are one update.
 pub module
 
+part proofs/grouping
+
 import codec
 import policy { SetName, is_word }
 import replay { Digest, Event }
 import policy/update { Update, Updates, max_updates }
-import ./fields { InvalidLine, parse_digest }
+import ./fields { InvalidLine, Problem, parse_digest }
 import ./rows { Line, Row, is_line_of_row, rows_of, significant_lines }
 
 // The format, for the claims. Every real name is within this size, but one that a claim ranges over
@@ -36,6 +38,11 @@ spec fn new_of(row: Row) -> [u8] {
 
 // Each name once, in the order of their first rows.
 spec fn names_of(rows: [Row]) -> List<List<u8>> {
+  claim every listed in rows { result.has(name_of(listed)) }
+  claim every later in 0..result.size {
+    every first in 0..later { result[first] != result[later] }
+  }
+
   row = rows.last() else return []
   earlier = names_of(rows[..rows.size - 1])
   if earlier.has(name_of(row)) { earlier } else { earlier + [name_of(row)] }
@@ -55,24 +62,24 @@ spec fn is_good_row(rows: [Row], at: Int, trusted: [Event]) -> Bool {
 
 // Whether the rows of the update's name give just its replacements.
 spec fn gives(rows: [Row], update: Update) -> Bool {
-  (every from, to in update.replacements {
-    any row in rows {
+  every from: Digest, to: Digest {
+    (update.replacements.get(from) == some(to)) == any row in rows {
       name_of(row) == update.name.bytes and old_of(row) == from[..] and new_of(row) == to[..]
     }
-  })
-    and every row in rows {
-      if name_of(row) == update.name.bytes {
-        any from, to in update.replacements { old_of(row) == from[..] and new_of(row) == to[..] }
-      }
-    }
+  }
 }
 
-// Whether the text has no bad line, and these are its updates, in the order of their first lines.
+// Whether there's one update for each name, in the order of their first rows.
+spec fn groups(rows: [Row], updates: Updates) -> Bool {
+  opaque
+  updates.map(update => update.name.bytes) == names_of(rows)
+    and every update in updates { gives(rows, update) }
+}
+
+// Whether the text has no bad line, and these are its updates.
 pub spec fn are_updates_of(text: [u8], trusted: [Event], updates: Updates) -> Bool {
   rows = rows_of(text.line_list())
-  (every at in 0..rows.size { is_good_row(rows, at, trusted) })
-    and updates.map(update => update.name.bytes) == names_of(rows)
-    and every update in updates { gives(rows, update) }
+  (every at in 0..rows.size { is_good_row(rows, at, trusted) }) and groups(rows, updates)
 }
 
 pub spec fn is_first_bad_line(text: [u8], trusted: [Event], line_number: Int) -> Bool {
@@ -86,14 +93,16 @@ pub spec fn is_first_bad_line(text: [u8], trusted: [Event], line_number: Int) ->
 
 data Replacement { name: SetName, from: Digest, to: Digest }
 
+spec fn spells(row: Row, replacement: Replacement) -> Bool {
+  replacement.name.bytes == name_of(row)
+    and replacement.from[..] == old_of(row)
+    and replacement.to[..] == new_of(row)
+}
+
 fn parse_line(line: Line) -> Replacement {
   claim succeeds == is_replacement(line.words)
   claim if fails InvalidLine(invalid) { invalid.line_number == line.number }
-  claim if succeeds {
-    result.name.bytes == name_of(line.words)
-      and result.from[..] == old_of(line.words)
-      and result.to[..] == new_of(line.words)
-  }
+  claim if succeeds { spells(line.words, result) }
 
   [word, from, to] = line.words else fail line.invalid(:bad_update)
   name = word.utf8() else fail line.invalid(:bad_update)
@@ -104,24 +113,48 @@ fn parse_line(line: Line) -> Replacement {
   }
 }
 
+// Adds the replacement to the update of its name, which it may begin. Returns why not, if it can't.
+fn add(edit updates: Updates, replacement: Replacement) -> Problem? {
+  claim (result is none) == has_room(old updates, replacement)
+  claim if result is none { is_added(old updates, updates, replacement) }
+
+  Replacement { name, from, to } = replacement
+  if updates.find_where(update => update.name == name) is some(known) {
+    if updates[known].replacements.has(from) { return :repeated_digest }
+    updates[known].replacements[from] = to
+  } else {
+    if updates.size == max_updates { return :extra_update }
+    updates.push(Update { name, replacements: Map.of_pairs([(from, to)]) })
+  }
+
+  none
+}
+
 pub fn parse(text: [u8], trusted: [Event]) -> Updates fails InvalidLine {
   claim if succeeds { are_updates_of(text, trusted, result) }
   claim if fails InvalidLine(invalid) { is_first_bad_line(text, trusted, invalid.line_number) }
 
   measured = Set.of(trusted.map(event => event.digest))
   var updates: Updates = []
-  for line in significant_lines(text) {
-    Replacement { name, from, to } = parse_line(line)
-    if not measured.has(from) { fail line.invalid(:unknown_digest) }
-    if to == from { fail line.invalid(:same_digest) }
+  spec rows = rows_of(text.line_list())
+  for at, line in significant_lines(text) {
+    invariant every done in 0..at { is_good_row(rows, done, trusted) }
+    invariant groups(rows[..at], updates)
 
-    if updates.find_where(update => update.name == name) is some(known) {
-      if updates[known].replacements.has(from) { fail line.invalid(:repeated_digest) }
-      updates[known].replacements[from] = to
-    } else {
-      if updates.size == max_updates { fail line.invalid(:extra_update) }
-      updates.push(Update { name, replacements: Map.of_pairs([(from, to)]) })
-    }
+    prove line.words == rows[at]
+    prove if not is_good_row(rows, at, trusted) { is_first_bad_line(text, trusted, line.number) }
+    replacement = parse_line(line)
+    prove measured.has(replacement.from)
+      == any event in trusted { event.digest[..] == old_of(rows[at]) }
+    if not measured.has(replacement.from) { fail line.invalid(:unknown_digest) }
+    if replacement.to == replacement.from { fail line.invalid(:same_digest) }
+
+    spec before = updates
+    proof room_is_as_rows_say(rows[..at], before, rows[at], replacement)
+    prove rows[..at] + [rows[at]] == rows[..at + 1]
+    prove has_room(before, replacement) == is_good_row(rows, at, trusted)
+    if add(edit updates, replacement) is some(problem) { fail line.invalid(problem) }
+    proof groups_one_more(rows[..at], before, rows[at], replacement, updates)
   }
 
   updates

@@ -3,7 +3,7 @@ pub module
 
 import replay { Event }
 import replay/divergence { agree_before }
-import ./update { Choice, Updates, combinations, digest_under, is_combination, updated }
+import ./update { Choice, Updates, combinations, digest_under, is_combination, is_rising, updated }
 
 // Whether this combination agrees with the log for some number of events, while none agrees for
 // more, and no earlier one for as many.
@@ -30,6 +30,13 @@ pub fn combination(log: [Event], reference: [Event], updates: Updates) -> Choice
 
   var agreeing = combinations(updates)
   for at, event in log {
+    invariant agreeing.size > 0 and is_rising(agreeing)
+    invariant every choice: Choice {
+      agreeing.has(choice)
+        == (is_combination(updates, choice)
+          and agree_before(log, updated(reference, updates, choice), at))
+    }
+
     known = reference.get(at) else break
     if event.register != known.register { break }
 

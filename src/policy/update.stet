@@ -24,23 +24,30 @@ pub spec fn are_rivals(first: Update, second: Update) -> Bool {
   any digest, _ in first.replacements { second.replacements.has(digest) }
 }
 
+// Whether the choice leaves out this update, or all of its rivals that come before the end.
+spec fn has_no_rival(updates: Updates, choice: Choice, at: Int, end: Int) -> Bool {
+  update = updates.get(at) else return true
+  every other in 0..min(end, updates.size) {
+    if is_chosen(choice, other) and is_chosen(choice, at) { not are_rivals(updates[other], update) }
+  }
+}
+
 // Whether this is a choice among these updates that holds no two rivals.
 pub spec fn is_combination(updates: Updates, choice: Choice) -> Bool {
-  choice < 1 << updates.size and every second in 0..updates.size {
-    every first in 0..second {
-      if is_chosen(choice, first) and is_chosen(choice, second) {
-        not are_rivals(updates[first], updates[second])
-      }
-    }
+  choice < 1 << updates.size
+    and every at in 0..updates.size { has_no_rival(updates, choice, at, at) }
+}
+
+pub spec fn is_rising(choices: [Choice]) -> Bool {
+  every later in 0..choices.size {
+    every earlier in 0..later { choices[earlier] < choices[later] }
   }
 }
 
 // Whether these are all of the combinations, once each and in order.
 pub spec fn are_combinations(updates: Updates, choices: [Choice]) -> Bool {
-  (every choice: Choice { choices.has(choice) == is_combination(updates, choice) })
-    and every later in 0..choices.size {
-      every earlier in 0..later { choices[earlier] < choices[later] }
-    }
+  is_rising(choices)
+    and every choice: Choice { choices.has(choice) == is_combination(updates, choice) }
 }
 
 pub fn combinations(updates: Updates) -> List<Choice> {
@@ -48,10 +55,27 @@ pub fn combinations(updates: Updates) -> List<Choice> {
   claim result.first() == no_update
 
   var choices = List<Choice>()
-  for choice in 0..1 << updates.size { choices.push(choice) }
+  for choice in 0..1 << updates.size {
+    invariant choices.size == choice and every at, listed in choices { listed == at }
+
+    choices.push(choice)
+  }
 
   for second in 0..updates.size {
+    invariant is_rising(choices) and choices.first() == no_update
+    invariant every choice: Choice {
+      choices.has(choice)
+        == (choice < 1 << updates.size
+          and every done in 0..second { has_no_rival(updates, choice, done, done) })
+    }
+
+    spec before = choices
     for first in 0..second {
+      invariant is_rising(choices) and choices.first() == no_update
+      invariant every choice: Choice {
+        choices.has(choice) == (before.has(choice) and has_no_rival(updates, choice, second, first))
+      }
+
       if updates[first].replacements.any((digest, _) => updates[second].replacements.has(digest)) {
         choices.retain(choice => not (is_chosen(choice, first) and is_chosen(choice, second)))
       }
@@ -80,6 +104,8 @@ pub fn digest_under(updates: Updates, choice: Choice, digest: Digest) -> Digest 
 }
 
 pub spec fn updated(log: [Event], updates: Updates, choice: Choice) -> List<Event> {
+  claim if choice == no_update { result == log }
+
   log.map(event => Event { ..event, digest: digest_under(updates, choice, event.digest) })
 }
 
@@ -122,6 +148,13 @@ pub fn set_name(name: SetName, updates: Updates, choice: Choice) -> SetName {
 
   var joined = name
   for at, update in updates {
+    invariant joined.bytes
+      == name.bytes
+        + range_list(0, at)
+          .filter(done => is_chosen(choice, done))
+          .map(done => updates[done].name)
+          .flat_map(chosen => ['+'] + chosen.bytes)
+
     if is_chosen(choice, at) { joined = "{joined}+{update.name}" }
   }
 
