@@ -246,15 +246,14 @@ fn policy_for(boot: [Event], updates: Updates, name: SetName) -> Text {
   var text = ""
   spec var sets = List<RegisterSet>()
   for at, choice in choices {
+    // The text so far reads as one set for each combination that's done.
     invariant sets.size == at and is_printed(text, sets)
     invariant every done, set in sets { is_set_for(set, name, boot, updates, choices[done]) }
 
     trusted = update.registers_under(boot, updates, choice)
     set = RegisterSet.exactly(update.set_name(name, updates, choice), trusted)
     prove is_set_for(set, name, boot, updates, choice)
-    added = policy_file.format(set)
-    proof one_more_set(text, sets, added, set)
-    text.add(added)
+    text.add(policy_file.format(set))
     spec sets = sets + [set]
   }
 

@@ -7,13 +7,6 @@ spec fn is_printed(text: [u8], sets: [RegisterSet]) -> Bool {
   policy_file.is_policy(text) and policy_file.are_sets_of(text, sets) and text.first() == '\n'
 }
 
-proof fn one_more_set(text: [u8], sets: [RegisterSet], added: [u8], set: RegisterSet) {
-  require is_printed(text, sets), is_printed(added, [set])
-  claim is_printed(text + added, sets + [set])
-
-  if sets.size > 0 { policy_file.policies_join(text, sets, added, [set]) }
-}
-
 proof fn accepts_its_boots(
   text: [u8],
   sets: [RegisterSet],
