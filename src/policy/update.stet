@@ -17,6 +17,8 @@ pub type Choice = Int where 0 <= it < 1 << max_updates
 pub const no_update: Choice = 0
 
 pub fn is_chosen(choice: Choice, at: Int) -> Bool {
+  claim result == (0 <= at and choice % 2.power(at + 1) >= 2.power(at))
+
   0 <= at < max_updates and (choice >> at) % 2 == 1
 }
 
