@@ -13,23 +13,44 @@ Whoever can write either of the first two, or read the third, can get the secret
 Build it with `stet release -o out/bootgate`, and put that folder on your PATH. Then:
 
 ```sh
-measure() { echo "$1 $2 $(printf %s "$3" | sha256sum | cut -d' ' -f1)"; }
-{ measure firmware 0 v1; measure kernel 4 linux; } > good.log
-{ measure firmware 0 v2; measure kernel 4 linux; } > next.log
+digest() { printf %s "$1" | sha256sum | cut -d' ' -f1; }
+measure() { echo "$1 $2 $(digest "$3")"; }
+log() { measure firmware 0 "$1"; measure kernel 4 "$2"; measure initrd 9 "$3"; }
+log v1 linux6 initrd6 > good.log
+log v2 linux7 initrd7 > next.log
 printf 'open sesame' > disk.key
 
 # `cat` stands in for the unlocker.
 unlock() {
-  bootgate release --log "$1" --policy boot.policy --reference good.log --secret disk.key | cat
+  bootgate release --policy boot.policy --reference good.log --secret disk.key --log "$@" | cat
 }
 
 bootgate policy good.log --name current > boot.policy
 unlock good.log  # prints the secret
-unlock next.log  # reports register 0 and event 1
+unlock next.log  # reports registers 0, 4 and 9, and event 1
 
-# Allow the firmware update ahead of time.
-bootgate policy next.log --name next >> boot.policy
+# Allow two updates ahead of time: the firmware, and the kernel with its initrd.
+cat > updates.txt <<END
+fw2    $(digest v1)      $(digest v2)
+linux7 $(digest linux6)  $(digest linux7)
+linux7 $(digest initrd6) $(digest initrd7)
+END
+
+# This adds the sets jan, jan+fw2, jan+linux7 and jan+fw2+linux7.
+bootgate policy good.log --name jan --updates updates.txt >> boot.policy
 unlock next.log  # prints the secret
+log v2 linux6 initrd6 > rolled-back.log
+unlock rolled-back.log  # prints the secret
+
+# A tampered kernel is refused. The usual report blames event 1, the allowed firmware, and then adds
+# "with fw2, the log first departs from the reference at event 2:" and the kernel's lines.
+log v2 rootkit initrd7 > bad.log
+unlock bad.log --updates updates.txt
+
+# Once the updates are there to stay, trust the new log alone.
+mv next.log good.log
+bootgate policy good.log --name current > boot.policy
+unlock rolled-back.log  # is refused
 ```
 
 The secret goes to standard output, byte for byte, and only if /dev/stdout shows that to be a pipe.
@@ -62,7 +83,20 @@ even the reference, ends the run with no report when memory runs out (exit code 
 A **policy** has one or more sets. Each is a line `set NAME`, and then sixteen lines
 `REGISTER VALUE`, for registers 0 to 15 in order. A value is 64 hex digits, or `any` to leave that
 register unchecked. Blank lines and lines that begin with `#` are skipped. `policy` prints an empty
-line and then its set, so you can append that whether or not the file ends with a line break.
+line before each set, so you can append them whether or not the file ends with a line break.
+
+An **updates** file, for `--updates`, has lines `NAME OLD NEW`: one word and two digests. Blank
+lines and comments are as in a policy, and it may have no updates. Lines with the same name are one
+update, which is applied whole or not at all. It gives the digest NEW to every event whose digest is
+OLD in the trusted log as given, which for `release` is the reference. A line is bad if it has
+another form, no event has its OLD, its NEW equals its OLD, its update already gave that OLD, or it
+begins a thirteenth update. Like a log, the file has no largest size, so an endless one ends a
+refusal with no report (exit code 102).
+
+Two updates that share an OLD are rivals. A **combination** is any choice of updates with no two
+rivals, and they're ordered like binary numbers: none, a, b, a+b, c, a+c and so on. `policy` prints
+a set for each. `release` reads the file only after a refusal, and adds to its report how the log
+compares with the combination that it follows longest, or that no update explains more of it.
 
 ## How far it's checked
 **Proved,** from the bytes that are read from the named files to the bytes that are written:
@@ -86,9 +120,17 @@ line and then its set, so you can append that whether or not the file ends with 
   at which that same log departs from the reference, or says that none does, or that the reference
   couldn't be used. Each file is opened at most once for each option that names it, so it may be a
   pipe.
-- For any valid log that has an event, `policy` prints one set, unless the output fails. It reads
-  back as a set that accepts that boot's registers and no others. Appended to any valid policy, it
-  gives a valid one that accepts just the registers that it did before, and that boot's.
+- An updates file is accepted exactly when it has no bad line, and its updates are then just what its
+  lines give, in order. Otherwise the error gives the number of the first bad line.
+- A release reads the updates only after a refusal. If the reference was compared, the report then
+  ends with why they can't be used, or with the comparison under the earliest combination from which
+  the log departs latest. If that blames an event, no combination agrees with the log up to and
+  including it.
+- For any valid log that has an event, and any valid updates, `policy` prints one set for each
+  combination, in order, unless the output fails. Without updates, that's one set. Each reads back
+  with its name, and accepts the boot's registers under its combination and no others. Appended to
+  any valid policy, they give a valid one that accepts just the registers that it did before, and
+  those.
 - A command that runs exits with the code in the table above, and prints its report or its error's
   message. A command line that's rejected gets the standard library's message and code.
 - No input makes it panic.
@@ -107,8 +149,14 @@ or output.
 **Checked at run time:** that `--name` is one word.
 
 **Only tested:** which line of a bad policy is blamed, which problem is given for a bad line of
-either file, which characters beyond ASCII a set's name may have, and the exact layout of a computed
+any file, which characters beyond ASCII a set's name may have, and the exact layout of a computed
 set. Whole runs are compared with a simple model, and with each other under different secrets. The
 built program is run on real pipes, with each kind of standard error, in a root folder with no /dev
 (if the tests run as root), on inputs that are swapped for the secret as it runs, on a policy of
-10,000 sets, and against Python's hashlib on a million events, which take under a second and 300 MB.
+10,000 sets, on twelve updates, and against Python's hashlib on a million events, which take under a
+second and 300 MB.
+
+**Speed with updates.** `policy` replays the log once for each combination, so all 4,096 take 0.1 s
+for a hundred events, and about a minute for 70,000. A refusal compares a million events under all
+of them in about a second, though it can take half a minute or more if the updates have a million
+lines too.
