@@ -120,8 +120,8 @@ compares with the combination that it follows longest, or that no update explain
   at which that same log departs from the reference, or says that none does, or that the reference
   couldn't be used. Each file is opened at most once for each option that names it, so it may be a
   pipe.
-- An updates file is accepted exactly when it has no bad line, and its updates are then just what its
-  lines give, in order. Otherwise the error gives the number of the first bad line.
+- An updates file is accepted exactly when it has no bad line, and its updates are then just what
+  its lines give, in order. Otherwise the error gives the number of the first bad line.
 - A release reads the updates only after a refusal. If the reference was compared, the report then
   ends with why they can't be used, or with the comparison under the earliest combination from which
   the log departs latest. If that blames an event, no combination agrees with the log up to and
