@@ -147,16 +147,17 @@ spec fn compares_with_updates(
   }
 }
 
-// Whether the lines say where this log departs from the reference, and then what any updates
-// explain, or else just why the reference can't be compared.
+// Whether the lines say where this log departs from the reference, and end with those of
+// `explain_updates`, whose own claim says what they are. Or else they just say why the reference
+// can't be compared.
 spec fn compares_with_reference(lines: [Text], log: [Event], options: ReleaseOptions) -> Bool {
   path = options.reference.path()
   (any read_log(_, _) returned reference {
     has_read_log(path, reference) and any report.departure(_, _) returned usual {
-      any explain_updates(_, _, _) returned added {
-        lines == usual + added
+      any explain_updates(booted, trusted, given) returned added {
+        identical((booted, trusted, given), (log, reference, options))
           and report.shows_departure(usual, log, reference)
-          and compares_with_updates(added, log, reference, options)
+          and lines == usual + added
       }
     }
   })
