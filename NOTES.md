@@ -1,7 +1,12 @@
 # Notes
 
 ## Open questions about the spec
-None.
+- **Should `--any` take all sixteen registers?** The ticket allows any list, but that set would be
+  all `any`, which is invalid. Appended to a policy, it would stop every boot, against rule 8. So
+  that list is refused as a wrong argument.
+- **Should `--any` be refused if it lists every register that the log extends?** The set then checks
+  only that the others are zeros, so it accepts a boot that measured nothing, which is why an empty
+  log is refused. The ticket asks for that set and no rule below forbids it, so it's printed.
 
 ## Rules that must always hold
 1. My secret is written only when every register of one policy set matches the boot. Matching a
@@ -17,7 +22,8 @@ None.
 6. A log with an event that can't be read, such as one whose register is out of range, is rejected
    with that line's number. No event is skipped.
 7. A policy computed from a trusted log accepts that boot under every combination of the updates
-   that I gave, if any, and no boot with other register values.
+   that I gave, if any, whatever the registers that I listed in `--any` hold. It accepts no boot
+   with other values in the registers that I didn't list.
 8. If I append what `policy` prints to any valid policy, the result is valid. It accepts every boot
    that it accepted before, the new boots, and no boot with other registers.
 9. The updates file never decides a release, and never brings my secret into a report.
@@ -25,8 +31,10 @@ None.
     log up to and including that event.
 
 ## Other rules
-- A set lists all sixteen registers so that a lost line can't loosen it. A computed set never has
-  `any`.
+- A set lists all sixteen registers so that a lost line can't loosen it. A computed set has `any`
+  for just the registers that `--any` lists.
+- A bad `--any` list is reported before any file is read. A register's number may have leading
+  zeros, there as in a log.
 - Given the secret's file by mistake, `policy` shows the number of a bad line, or hashes of the
   secret if that reads as a log, or its names and hashes if it reads as updates to the log.
 - Events are compared with the reference by their position, and stage names are ignored. If one log
@@ -46,7 +54,8 @@ None.
 - A bad line anywhere in the log or the policy stops a release, even if an earlier set matches.
 - A set that's all `any`, a policy with no sets, and an empty secret are errors.
 - No policy is computed from a log with no events, since it would accept a boot that measured nothing.
-- If an option is repeated, only its last value counts, so two `--policy` files aren't combined.
+- If an option is repeated, only its last value counts, so two `--policy` files aren't combined,
+  and nor are two `--any` lists. An earlier list isn't checked.
 - A computed set is called `trusted` unless `--name` is given.
 - An error never quotes a file's contents, and the secret's file is never read as the log, the
   policy, the reference or the updates of a release, under any name.
