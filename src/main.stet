@@ -251,7 +251,7 @@ fn policy_for(boot: [Event], updates: Updates, name: SetName) -> Text {
     invariant every done, set in sets { is_set_for(set, name, boot, updates, choices[done]) }
 
     trusted = update.registers_under(boot, updates, choice)
-    set = RegisterSet.exactly(update.set_name(name, updates, choice), trusted)
+    set = RegisterSet.for_boot(update.set_name(name, updates, choice), trusted, policy.all_checked)
     prove is_set_for(set, name, boot, updates, choice)
     text.add(policy_file.format(set))
     spec sets = sets + [set]

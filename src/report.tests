@@ -10,7 +10,10 @@ test "each set lists the registers that differ from it" {
   boot[2] = [0x11; 32]
   var next = copy boot
   next[15] = [0x11; 32]
-  sets = [RegisterSet.exactly("blank", [[0; 32]; 16]), RegisterSet.exactly("next", next)]
+  sets = [
+    RegisterSet.for_boot("blank", [[0; 32]; 16], policy.all_checked),
+    RegisterSet.for_boot("next", next, policy.all_checked),
+  ]
   expect differing_registers(sets, boot) == [
     "set blank:",
     "  register 2 differs",

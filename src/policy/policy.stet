@@ -8,6 +8,11 @@ pub type SetName = Text where is_word(it), "has to be one word"
 // The value that each register must have, or none where any value will do.
 pub type Expected = [Digest?; register_count]
 
+// Whether a computed set leaves each register unchecked. It has to check at least one.
+pub type Unchecked = [Bool; register_count] where it.has(false)
+
+pub const all_checked: Unchecked = [false; register_count]
+
 pub type RegisterSet { pub readonly name: SetName, pub readonly expected: Expected }
   // No set accepts every boot.
   claim any value in @expected { value is not none }
@@ -37,12 +42,24 @@ pub fn RegisterSet.of(name: SetName, expected: Expected) -> RegisterSet? {
 }
 
 // The set for a trusted boot.
-pub fn RegisterSet.exactly(name: SetName, trusted: Registers) -> RegisterSet {
+pub fn RegisterSet.for_boot(
+  name: SetName,
+  trusted: Registers,
+  unchecked: Unchecked,
+) -> RegisterSet {
   claim result.name == name
-  claim every registers: Registers { matches(result, registers) == (registers == trusted) }
+  claim every register: Register { (result.expected[register] is none) == unchecked[register] }
+  claim every registers: Registers {
+    matches(result, registers) == every register: Register {
+      unchecked[register] or registers[register] == trusted[register]
+    }
+  }
 
   var expected: Expected = [none; register_count]
-  for register, value in trusted { expected[register] = value }
+  for register, value in trusted {
+    if not unchecked[register] { expected[register] = value }
+  }
+
   RegisterSet { name, expected }
 }
 
