@@ -6,7 +6,7 @@ part terms, proofs/added_sets
 
 import cli
 import io
-import policy { RegisterSet, SetName }
+import policy { RegisterSet, SetName, Unchecked }
 import printf
 import release { has_read, has_read_failed }
 import replay { Event, Register, Registers }
@@ -14,6 +14,7 @@ import system
 import parsing/fields { InvalidLine }
 import parsing/log_file
 import parsing/policy_file
+import parsing/register_list { RegisterList }
 import parsing/updates_file
 import policy/update { Choice, Updates }
 import ./report
@@ -39,11 +40,12 @@ data ReleaseOptions {
 data PolicyOptions {
   name: SetName = "trusted",  // what reports call the set
   updates: cli.File?,         // updates to the log, with a set for each combination of them
+  unchecked: RegisterList?,   // registers to leave unchecked in every set, such as 7,1,12
 }
 
 Command is cli.Cli
 ReleaseOptions is cli.Cli
-PolicyOptions is cli.Cli { name as "--name NAME" }
+PolicyOptions is cli.Cli { name as "--name NAME", unchecked as "--any LIST" }
 
 // The ways that a run can fail. Each one holds the message for the user.
 type Failure = refused(List<Text>) | bad_input(Text) | write_failed(Text)
@@ -238,9 +240,9 @@ fn release_secret(options: ReleaseOptions) uses files.read, Stdout.write_unbuffe
   }
 }
 
-fn policy_for(boot: [Event], updates: Updates, name: SetName) -> Text {
-  claim accepts_only(result, name, boot, updates)
-  claim adds_only(result, boot, updates)
+fn policy_for(boot: [Event], updates: Updates, name: SetName, unchecked: Unchecked) -> Text {
+  claim accepts_only(result, name, boot, updates, unchecked)
+  claim adds_only(result, boot, updates, unchecked)
 
   choices = update.combinations(updates)
   var text = ""
@@ -248,16 +250,18 @@ fn policy_for(boot: [Event], updates: Updates, name: SetName) -> Text {
   for at, choice in choices {
     // The text so far reads as one set for each combination that's done.
     invariant sets.size == at and is_printed(text, sets)
-    invariant every done, set in sets { is_set_for(set, name, boot, updates, choices[done]) }
+    invariant every done, set in sets {
+      is_set_for(set, name, boot, updates, choices[done], unchecked)
+    }
 
     trusted = update.registers_under(boot, updates, choice)
-    set = RegisterSet.for_boot(update.set_name(name, updates, choice), trusted, policy.all_checked)
-    prove is_set_for(set, name, boot, updates, choice)
+    set = RegisterSet.for_boot(update.set_name(name, updates, choice), trusted, unchecked)
+    prove is_set_for(set, name, boot, updates, choice, unchecked)
     text.add(policy_file.format(set))
     spec sets = sets + [set]
   }
 
-  proof accepts_its_boots(text, sets, name, boot, updates, choices)
+  proof accepts_its_boots(text, sets, name, boot, updates, choices, unchecked)
   text
 }
 
@@ -307,7 +311,12 @@ fn print_policy(log: Path, options: PolicyOptions) uses files.read, Stdout.write
     none => []
   }
 
-  io.write_stdout(policy_for(events, updates, options.name)) catch e {
+  unchecked = match options.unchecked {
+    some(list) => register_list.unchecked(list)
+    none => policy.all_checked
+  }
+
+  io.write_stdout(policy_for(events, updates, options.name, unchecked)) catch e {
     fail Failure.write_failed("couldn't write the policy: {e.unquoted()}")
   }
 }
