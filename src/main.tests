@@ -1038,3 +1038,53 @@ test "only `policy` takes a list, and its help says so" with scenarios {
     expect run_command("policy --help").stdout.contains("--any LIST")
   })
 }
+
+// The registers' lines in the printed sets, with `any` put in by hand.
+fn model_any(sets: Str, listed: [Int]) -> Text {
+  sets.lines()
+    .map(line => {
+      found = listed.first_where(register => line.starts_with("{register} "))
+      if found is some(register) { "{register} any\n" } else { "{line}\n" }
+    })
+    .join("")
+}
+
+fn any_option(listed: [Int]) -> Text { "--any " + listed.map(register => "{register}").join(",") }
+
+test "the sets for a list are the model's, edited by hand" (
+  trusted: [Step; 4],
+  changes: List<Change>,
+  first: Register,
+  rest: List<Register>,
+) with scenarios {
+  good = good_changes(changes, trusted)
+  listed = ([first] + rest).map(register => Int(register))
+  with_updates(changes_text(good), () => {
+    write_file("good.log", steps_log(trusted))
+    outcome = run_command("{policy_with_updates} {any_option(listed)}")
+    if Set.of(listed).size == 16 {
+      expect_bad_list(outcome)
+    } else {
+      expect outcome == CommandResult { stdout: model_any(model_policy(trusted, good), listed) }
+    }
+  })
+}
+
+test "an appended set lets a boot differ in the listed registers, and in no other" with scenarios {
+  listed: List<Int> = each([4], [15, 0, 9], [0, 4, 9], List.filled_by(15, at => at + 1))
+  trusted = machine_log(fw1, linux6, initrd6)
+  with_tool(() => {
+    write_file("next.log", trusted)
+    added = run_command("policy next.log {any_option(listed)}").stdout
+    write_file("policy", good_set("current").trim_end() + added)
+    expect run_command(release_command) == released()
+
+    all_listed = listed.map(register => "counter {register} {ones}\n").join("")
+    for register in 0..16 {
+      write_file("boot.log", "{trusted}{all_listed}shell {register} {twos}\n")
+      outcome = run_command(release_command)
+      expect (outcome.exit_code, outcome.stdout)
+        == if listed.has(register) { (0, disk_secret) } else { (1, "") }
+    }
+  })
+}

@@ -29,11 +29,13 @@ def chosen(choice):
     return [name for at, name in enumerate(NAMES) if choice >> at & 1]
 
 
-def set_lines(choice):
+def set_lines(choice, unchecked=()):
     registers = [bytes(32)] * 16
     for at, each in enumerate(events(100, choice)):
         registers[at % 16] = hashlib.sha256(registers[at % 16] + each).digest()
     entries = [f"{register} {value.hex()}" for register, value in enumerate(registers)]
+    for register in unchecked:
+        entries[register] = f"{register} any"
     return ["", "set " + "+".join(["trusted", *chosen(choice)]), *entries]
 
 
@@ -51,6 +53,12 @@ write_log("good.log", events(100, 0))
 policy = subprocess.check_output([PROGRAM, "policy", "good.log", "--updates", "updates"], text=True)
 assert policy.splitlines() == [line for choice in range(4096) for line in set_lines(choice)]
 Path("policy").write_text(policy)
+
+# The list is nearly as long as Linux lets an argument be.
+options = ["--updates", "updates", "--any", ",".join(["15", "0", "07"] * 16_000)]
+loose = subprocess.check_output([PROGRAM, "policy", "good.log", *options], text=True)
+expected = [line for choice in range(4096) for line in set_lines(choice, unchecked=[0, 7, 15])]
+assert loose.splitlines() == expected
 
 # A good boot doesn't open the updates, so even a pipe that nobody writes to can't hold it up.
 os.mkfifo("stuck")
