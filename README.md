@@ -51,7 +51,20 @@ unlock bad.log --updates updates.txt
 mv next.log good.log
 bootgate policy good.log --name current > boot.policy
 unlock rolled-back.log  # is refused
+
+# Leave register 1 unchecked, since a boot counter changes it every time.
+{ cat good.log; measure counter 1 42; } > counted.log
+unlock counted.log  # reports register 1
+bootgate policy good.log --name current --any 1 > boot.policy
+unlock counted.log  # prints the secret
 ```
+
+`policy --any LIST` prints `any` for the listed registers in every set, so they may hold anything.
+LIST is register numbers with commas between them and no spaces, such as `7,1,12`, in any order and
+with any repeats. The events of those registers still have to be valid, and a refusal still compares
+them with the reference, so it may blame one. A list of all sixteen is refused, since a set has to
+check a register. **Leave the registers that measure your components off the list:** if it has every
+register that the log extends, the set accepts even a boot that measured nothing.
 
 The secret goes to standard output, byte for byte, and only if /dev/stdout shows that to be a pipe.
 No option names the pipe, so for a named one, use `> FIFO`.
@@ -126,11 +139,11 @@ compares with the combination that it follows longest, or that no update explain
   ends with why they can't be used, or with the comparison under the earliest combination from which
   the log departs latest. If that blames an event, no combination agrees with the log up to and
   including it.
-- For any valid log that has an event, and any valid updates, `policy` prints one set for each
-  combination, in order, unless the output fails. Without updates, that's one set. Each reads back
-  with its name, and accepts the boot's registers under its combination and no others. Appended to
-  any valid policy, they give a valid one that accepts just the registers that it did before, and
-  those.
+- For any valid log that has an event, any valid updates and any valid `--any` list, `policy` prints
+  one set for each combination, in order, unless the output fails. Without updates, that's one set.
+  Each reads back with its name. It accepts the boot's registers under its combination, whatever the
+  listed ones hold, and none that differ in a register that isn't listed. Appended to any valid
+  policy, they give a valid one that accepts just the registers that it did before, and those.
 - A command that runs exits with the code in the table above, and prints its report or its error's
   message. A command line that's rejected gets the standard library's message and code.
 - No input makes it panic.
@@ -146,15 +159,16 @@ reviewed it.
 that holds it can print to standard error. The parsing, replay and policy layers can't do any input
 or output.
 
-**Checked at run time:** that `--name` is one word.
+**Checked at run time:** that `--name` is one word, and that `--any` lists only registers, and not
+all of them.
 
-**Only tested:** which line of a bad policy is blamed, which problem is given for a bad line of
-any file, which characters beyond ASCII a set's name may have, and the exact layout of a computed
-set. Whole runs are compared with a simple model, and with each other under different secrets. The
-built program is run on real pipes, with each kind of standard error, in a root folder with no /dev
-(if the tests run as root), on inputs that are swapped for the secret as it runs, on a policy of
-10,000 sets, on twelve updates, and against Python's hashlib on a million events, which take under a
-second and 300 MB.
+**Only tested:** which line of a bad policy is blamed, which problem is given for a bad line of any
+file, which characters beyond ASCII a set's name may have, that a bad `--any` list gets exit code 2
+and an error that names the option, and the exact layout of a computed set. Whole runs are compared
+with a simple model, and with each other under different secrets. The built program is run on real
+pipes, with each kind of standard error, in a root folder with no /dev (if the tests run as root),
+on inputs that are swapped for the secret as it runs, on a policy of 10,000 sets, on twelve updates,
+and against Python's hashlib on a million events, which take under a second and 300 MB.
 
 **Speed with updates.** `policy` replays the log once for each combination, so all 4,096 take 0.1 s
 for a hundred events, and about a minute for 70,000. A refusal compares a million events under all
