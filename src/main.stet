@@ -250,6 +250,8 @@ fn policy_for(boot: [Event], updates: Updates, name: SetName, unchecked: Uncheck
   for at, choice in choices {
     // The text so far reads as one set for each combination that's done.
     invariant sets.size == at and is_printed(text, sets)
+
+    // Each set accepts just its combination's boot, whatever the unchecked registers hold.
     invariant every done, set in sets {
       is_set_for(set, name, boot, updates, choices[done], unchecked)
     }
