@@ -112,48 +112,66 @@ a set for each. `release` reads the file only after a refusal, and adds to its r
 compares with the combination that it follows longest, or that no update explains more of it.
 
 ## How far it's checked
-**Proved,** from the bytes that are read from the named files to the bytes that are written:
+**Proved,** from the bytes that are read from the named files to the bytes that are written.
+
+Releasing the secret:
 - The secret is read and written only after the log replays to every value of one set in the policy.
-- A boot that matches a set gets the secret, unless a file can't be read or isn't valid, the log or
-  the policy is the secret's file, the secret is empty, or the output can't be looked up, isn't a
-  pipe, is standard error's pipe, or fails.
+- Registers start as zeros, and each event extends only the register that it names.
+- A boot that matches a set gets the secret, unless a file or the output is at fault. A file is at
+  fault if the log or the policy is unreadable, invalid or the secret's own file, or if the secret
+  is unreadable or empty. The output is at fault if it can't be looked up, isn't a pipe, is standard
+  error's pipe, or fails.
+- A release writes just the bytes of the `--secret` file, once, and only if /dev/stdout is a pipe.
+  It withholds them if /dev/stderr is found to be that same pipe.
 - It says that /dev/stdout is missing, that the output isn't a pipe, or that the pipe is shared,
   only if that's what it found.
-- What a release writes is the bytes of the `--secret` file, once, and only after /dev/stdout was
-  found to be a pipe, and /dev/stderr was found not to be that pipe or couldn't be looked up.
 - A release's reports and errors tell nothing about the secret, except that it's empty or the system
-  couldn't read or write it. Each other input is opened, and isn't read until that open file is
-  found not to be the one that `--secret` then names.
-- Registers start as zeros, and each event extends only the register that it names.
+  couldn't read or write it. The secret's file is never read as another input, even through a link.
+
+Reading files:
 - A log is accepted exactly when all its lines are blank or valid events, and every event is kept,
   in order. Otherwise the error gives the number of the first bad line.
 - A policy is accepted exactly when it has the format above and each set checks a register. Every
   set is kept, with the name and values that its lines give.
-- A refusal lists exactly the registers that differ from each set. It then shows the earliest event
-  at which that same log departs from the reference, or says that none does, or that the reference
-  couldn't be used. Each file is opened at most once for each option that names it, so it may be a
-  pipe.
 - An updates file is accepted exactly when it has no bad line, and its updates are then just what
   its lines give, in order. Otherwise the error gives the number of the first bad line.
-- A release reads the updates only after a refusal. If the reference was compared, the report then
-  ends with why they can't be used, or with the comparison under the earliest combination from which
-  the log departs latest. If that blames an event, no combination agrees with the log up to and
-  including it.
-- For any valid log that has an event, any valid updates and any valid `--any` list, `policy` prints
-  one set for each combination, in order, unless the output fails. Without updates, that's one set.
-  Each reads back with its name. It accepts the boot's registers under its combination, whatever the
-  listed ones hold, and none that differ in a register that isn't listed. Appended to any valid
-  policy, they give a valid one that accepts just the registers that it did before, and those.
+- Each option's file is opened at most once, so it may be a pipe that no other option names.
+
+Explaining a refusal:
+- A refusal lists exactly the registers that differ from each set. It then shows the earliest event
+  at which the log departs from the reference, even in an unchecked register. Or else it says that
+  none does, or that the reference couldn't be used.
+- A release reads the updates only after a refusal. If the reference was compared, the report ends
+  with why the updates can't be used, or with the combination that the log follows longest. The
+  earliest combination wins a tie.
+- If those added lines blame an event, no combination agrees with the log up to and including it.
+
+Computing a policy:
+- Given valid inputs and a log that has an event, `policy` prints one set for each combination, in
+  order and with its name, unless the output fails. Without updates, that's one set.
+- Each set accepts the trusted boot under its combination, whatever the registers that `--any` lists
+  hold. It accepts no boot that differs from that one in another register.
+- If all of that output is appended to a valid policy, the result is valid. It accepts just the
+  boots that it did before, and those that the new sets accept.
+
+Both commands:
 - A command that runs exits with the code in the table above, and prints its report or its error's
   message. A command line that's rejected gets the standard library's message and code.
 - No input makes it panic.
 
-**Where the proofs stop.** They trust Stet's standard library and the system to parse the command
-line, read and write, print a message, and say whether two files are one and whether the output is a
-pipe. They don't cover a run that exhausts its memory or never ends, as one on an endless input
-does, or what a run's timing gives away. `policy` isn't told which file is the secret, so it reads
-whichever it's given. SHA-256 comes from the standard library, which says that no cryptographer has
-reviewed it.
+**Where the proofs stop.**
+- They trust Stet's standard library and the system to parse the command line, read and write, print
+  a message, and say whether two files are one and whether the output is a pipe. SHA-256 comes from
+  that library too, which says that no cryptographer has reviewed it.
+- They don't cover a run that exhausts its memory or never ends, as one on an endless input does, or
+  what a run's timing gives away.
+- They're about a file's bytes, which may not be what an editor shows. **Save an updates file
+  without a byte order mark:** it's read as a part of the first line's name. That can split an
+  update in two, or allow one that's commented out (see REVIEWS.md).
+- If `policy` fails while it writes, it may leave a part of a set, and a policy with that stops
+  every boot. So add to a copy of the policy, and put it in place only after exit code 0.
+- Only the file that `--secret` names is known to be the secret. A copy of it is read like any other
+  input, and `policy` reads whichever file it's given.
 
 **Enforced by the compiler:** only the release layer can look inside the loaded secret, and nothing
 that holds it can print to standard error. The parsing, replay and policy layers can't do any input
@@ -163,12 +181,13 @@ or output.
 all of them.
 
 **Only tested:** which line of a bad policy is blamed, which problem is given for a bad line of any
-file, which characters beyond ASCII a set's name may have, that a bad `--any` list gets exit code 2
-and an error that names the option, and the exact layout of a computed set. Whole runs are compared
-with a simple model, and with each other under different secrets. The built program is run on real
-pipes, with each kind of standard error, in a root folder with no /dev (if the tests run as root),
-on inputs that are swapped for the secret as it runs, on a policy of 10,000 sets, on twelve updates,
-and against Python's hashlib on a million events, which take under a second and 300 MB.
+file, which characters beyond ASCII the name of a set or an update may have, that a bad `--any` list
+gets exit code 2 and an error that names the option, and the exact layout of a computed set. Whole
+runs are compared with a simple model, and with each other under different secrets. The built
+program is run on real pipes, with each kind of standard error, in a root folder with no /dev (if
+the tests run as root), on inputs that are swapped for the secret as it runs, on a policy of 10,000
+sets, on twelve updates, and against Python's hashlib on a million events, which take under a second
+and 300 MB.
 
 **Speed with updates.** `policy` replays the log once for each combination, so all 4,096 take 0.1 s
 for a hundred events, and about a minute for 70,000. A refusal compares a million events under all
