@@ -1088,3 +1088,53 @@ test "an appended set lets a boot differ in the listed registers, and in no othe
     }
   })
 }
+
+// README.md's machine, which extends registers 0, 4 and 9.
+const old_initrd = "59b31f17af7d53ba28cc8da9e3938ed81981f3db159f017ef1b2afa28882bfe1"
+const new_initrd = "ddcc6ce1e8ff59b51d47641fe7c4ca548297d5ac4daab4925292bde4e603aee0"
+const after_old_initrd = "6437369da27fa6ee46f79150a89c1e6b520a50ee5bd8d36c989108c7dfe45a77"
+const after_new_initrd = "af9aed04e0dc91a22c236e9538c031ae69a8b0a80426a91839037c95d5763660"
+const kernel_change: Text = "{old_kernel} {new_kernel}\n"
+const initrd_change: Text = "{old_initrd} {new_initrd}\n"
+
+fn readme_log(kernel: Str) -> Text {
+  "firmware 0 {firmware_v1}\nkernel 4 {kernel}\ninitrd 9 {old_initrd}\n"
+}
+
+fn with_readme_machine(updates: Str, scene: fn()) {
+  with_updates(updates, () => {
+    write_file("good.log", readme_log(old_kernel))
+    write_file("boot.log", readme_log(old_kernel))
+    write_file("policy", machine_set("märz", after_v1, after_old_kernel, after_old_initrd))
+    scene()
+  })
+}
+
+test "an unseen character can't split an update, or bring back a commented one" with scenarios {
+  (updates, line_number) = each(
+    ("\u{feff}linux7 {kernel_change}linux7 {initrd_change}", 1),
+    ("\u{feff}#linux7 {kernel_change}", 1),
+    ("# für März\nlinux7 {kernel_change}linux\u{200b}7 {initrd_change}", 3),
+    ("linux7 {kernel_change}lin\u{ad}ux7 {initrd_change}", 2),
+    ("linux7 {kernel_change}linu\u{445}7 {initrd_change}", 2),
+  )
+  message = "updates.txt: line {line_number}: "
+    + "an update's name can only have the ASCII characters ! to ~"
+  with_readme_machine(updates, () => {
+    expect run_command(policy_with_updates) == bad_input(message)
+    expect run_command(release_with_updates) == released()
+    expect added_lines(readme_log(new_kernel)) == ["the updates can't be used: {message}"]
+  })
+}
+
+test "comments, stages and the names of sets needn't be ASCII" with scenarios {
+  name = "!linux-7.1_rc~"
+  comments = "# für März\n  #\u{200b}linux8 {kernel_change}"
+  with_readme_machine("{comments}{name} {kernel_change}{name} {initrd_change}", () => {
+    write_file("good.log", readme_log(old_kernel).replace("kernel", "\u{feff}ядро"))
+    expect run_command("{policy_with_updates} --name märz") == CommandResult {
+      stdout: machine_set("märz", after_v1, after_old_kernel, after_old_initrd)
+        + machine_set("märz+{name}", after_v1, after_new_kernel, after_new_initrd),
+    }
+  })
+}
