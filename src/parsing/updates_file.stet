@@ -5,19 +5,17 @@ pub module
 part proofs/grouping
 
 import codec
-import policy { SetName, is_word }
+import policy { SetName }
 import replay { Digest, Event }
 import policy/update { Update, Updates, max_updates }
 import ./fields { InvalidLine, Problem, parse_digest }
 import ./rows { Line, Row, is_line_of_row, rows_of, significant_lines }
 
-// The format, for the claims. Every real name is within this size, but one that a claim ranges over
-// may not be.
+// The format, for the claims.
 spec fn is_replacement(row: Row) -> Bool {
   row.size == 3
-    and row[0].utf8() is some(name)
-    and name.size <= Size.max_items()
-    and is_word(name)
+    and row[0].size > 0
+    and (every byte in row[0] { '!' <= byte <= '~' })
     and row[1].size == 64
     and codec.is_hex(row[1])
     and row[2].size == 64

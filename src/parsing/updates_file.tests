@@ -1,3 +1,4 @@
+import policy/update { UpdateName }
 import ./fields { Problem }
 
 const aa: Text = "aa".repeat(32)
@@ -9,7 +10,7 @@ const trusted: List<Event> = [
   Event { line_number: 2, stage: "initrd", register: 9, digest: [0xbb; 32] },
 ]
 
-fn replacing(name: SetName, pairs: [(u8, u8)]) -> Update {
+fn replacing(name: UpdateName, pairs: [(u8, u8)]) -> Update {
   Update { name, replacements: Map.of(pairs, ((from, to)) => ([from; 32], [to; 32])) }
 }
 

@@ -6,8 +6,11 @@ import ./policy { SetName }
 
 pub const max_updates = 12
 
+// Names decide which lines are one update, so two that look the same have to be the same.
+pub type UpdateName = Text where it.size > 0 and it.bytes.all(byte => '!' <= byte <= '~')
+
 // An update maps each digest that it replaces to the new one.
-pub data Update { name: SetName, replacements: Map<Digest, Digest> }
+pub data Update { name: UpdateName, replacements: Map<Digest, Digest> }
 
 pub type Updates = List<Update> where it.size <= max_updates
 

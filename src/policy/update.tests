@@ -1,4 +1,4 @@
-fn replacing(name: SetName, pairs: [(u8, u8)]) -> Update {
+fn replacing(name: UpdateName, pairs: [(u8, u8)]) -> Update {
   Update { name, replacements: Map.of(pairs, ((from, to)) => ([from; 32], [to; 32])) }
 }
 
