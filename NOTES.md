@@ -29,6 +29,7 @@
 9. The updates file never decides a release, and never brings my secret into a report.
 10. When the lines that `--updates` adds to a report blame an event, no combination agrees with the
     log up to and including that event.
+11. An accepted updates file has no name with a character that I can't see.
 
 ## Other rules
 - A set lists all sixteen registers so that a lost line can't loosen it. A computed set has `any`

@@ -98,13 +98,14 @@ A **policy** has one or more sets. Each is a line `set NAME`, and then sixteen l
 register unchecked. Blank lines and lines that begin with `#` are skipped. `policy` prints an empty
 line before each set, so you can append them whether or not the file ends with a line break.
 
-An **updates** file, for `--updates`, has lines `NAME OLD NEW`: one word and two digests. Blank
-lines and comments are as in a policy, and it may have no updates. Lines with the same name are one
-update, which is applied whole or not at all. It gives the digest NEW to every event whose digest is
-OLD in the trusted log as given, which for `release` is the reference. A line is bad if it has
-another form, no event has its OLD, its NEW equals its OLD, its update already gave that OLD, or it
-begins a thirteenth update. Like a log, the file has no largest size, so an endless one ends a
-refusal with no report (exit code 102).
+An **updates** file, for `--updates`, has lines `NAME OLD NEW`: a name of the ASCII characters `!`
+to `~`, and two digests. Blank lines and comments are as in a policy, and it may have no updates.
+Lines with the same name are one update, which is applied whole or not at all. It gives the digest
+NEW to every event whose digest is OLD in the trusted log as given, which for `release` is the
+reference. A line is bad if it has another form, no event has its OLD, its NEW equals its OLD, its
+update already gave that OLD, or it begins a thirteenth update. Nothing is dropped or repaired, so a
+byte order mark makes its line bad, even before a `#`. Like a log, the file has no largest size, so
+an endless one ends a refusal with no report (exit code 102).
 
 Two updates that share an OLD are rivals. A **combination** is any choice of updates with no two
 rivals, and they're ordered like binary numbers: none, a, b, a+b, c, a+c and so on. `policy` prints
@@ -135,6 +136,7 @@ Reading files:
   set is kept, with the name and values that its lines give.
 - An updates file is accepted exactly when it has no bad line, and its updates are then just what
   its lines give, in order. Otherwise the error gives the number of the first bad line.
+- Every update's name has only the ASCII characters `!` to `~`.
 - Each option's file is opened at most once, so it may be a pipe that no other option names.
 
 Explaining a refusal:
@@ -165,9 +167,8 @@ Both commands:
   that library too, which says that no cryptographer has reviewed it.
 - They don't cover a run that exhausts its memory or never ends, as one on an endless input does, or
   what a run's timing gives away.
-- They're about a file's bytes, which may not be what an editor shows. **Save an updates file
-  without a byte order mark:** it's read as a part of the first line's name. That can split an
-  update in two, or allow one that's commented out (see REVIEWS.md).
+- They're about a file's bytes, which may not be what an editor shows. Only a line feed ends a line,
+  so a comment goes on past a lone carriage return.
 - If `policy` fails while it writes, it may leave a part of a set, and a policy with that stops
   every boot. So add to a copy of the policy, and put it in place only after exit code 0.
 - Only the file that `--secret` names is known to be the secret. A copy of it is read like any other
@@ -181,7 +182,7 @@ or output.
 all of them.
 
 **Only tested:** which line of a bad policy is blamed, which problem is given for a bad line of any
-file, which characters beyond ASCII the name of a set or an update may have, that a bad `--any` list
+file, which characters beyond ASCII the name of a set may have, that a bad `--any` list
 gets exit code 2 and an error that names the option, and the exact layout of a computed set. Whole
 runs are compared with a simple model, and with each other under different secrets. The built
 program is run on real pipes, with each kind of standard error, in a root folder with no /dev (if

@@ -617,8 +617,8 @@ test "an old digest is replaced in every register, and only where the log has it
 }
 
 test "combinations with the same values each get a set" with scenarios {
-  with_updates("a {fw1} {fw2}\nß {fw1} {fw2}\n", () => {
-    sets = ["trusted+a", "trusted+ß"].map(
+  with_updates("a {fw1} {fw2}\nb {fw1} {fw2}\n", () => {
+    sets = ["trusted+a", "trusted+b"].map(
       name => machine_set(name, after_fw2, after_linux6, after_initrd6)
     )
     expect run_command(policy_with_updates)

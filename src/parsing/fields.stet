@@ -14,6 +14,7 @@ pub table Problem | message: Str {
   incomplete_set  | "this set doesn't list all sixteen registers"
   unchecked_set   | "this set checks no register, so it would accept every boot"
   bad_update      | "expected a name of one word, an old digest and a new digest"
+  bad_name        | "an update's name can only have the ASCII characters ! to ~"
   unknown_digest  | "no event of the trusted log has the old digest"
   same_digest     | "the new digest is the same as the old one"
   repeated_digest | "this update already replaces the old digest"

@@ -5,9 +5,8 @@ pub module
 part proofs/grouping
 
 import codec
-import policy { SetName }
 import replay { Digest, Event }
-import policy/update { Update, Updates, max_updates }
+import policy/update { Update, UpdateName, Updates, max_updates }
 import ./fields { InvalidLine, Problem, parse_digest }
 import ./rows { Line, Row, is_line_of_row, rows_of, significant_lines }
 
@@ -89,7 +88,7 @@ pub spec fn is_first_bad_line(text: [u8], trusted: [Event], line_number: Int) ->
   }
 }
 
-data Replacement { name: SetName, from: Digest, to: Digest }
+data Replacement { name: UpdateName, from: Digest, to: Digest }
 
 spec fn spells(row: Row, replacement: Replacement) -> Bool {
   replacement.name.bytes == name_of(row)
@@ -103,9 +102,9 @@ fn parse_line(line: Line) -> Replacement {
   claim if succeeds { spells(line.words, result) }
 
   [word, from, to] = line.words else fail line.invalid(:bad_update)
-  name = word.utf8() else fail line.invalid(:bad_update)
+  name = word.utf8() else fail line.invalid(:bad_name)
   Replacement {
-    name: SetName.of(name) else fail line.invalid(:bad_update),
+    name: UpdateName.of(name) else fail line.invalid(:bad_name),
     from: parse_digest(from) else fail line.invalid(:bad_digest),
     to: parse_digest(to) else fail line.invalid(:bad_digest),
   }

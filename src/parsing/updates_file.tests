@@ -1,4 +1,3 @@
-import policy/update { UpdateName }
 import ./fields { Problem }
 
 const aa: Text = "aa".repeat(32)
@@ -31,8 +30,11 @@ test "the first bad line is rejected with its number" {
     ("b", Problem.bad_update),
     ("{aa} {cc}", Problem.bad_update),
     ("b {aa} {cc} # why", Problem.bad_update),
-    ("b\u{1b}[2J {aa} {cc}", Problem.bad_update),
-    ("b\u{a0}c {aa} {cc}", Problem.bad_update),
+    ("b\u{1b}[2J {aa} {cc}", Problem.bad_name),
+    ("b\u{a0}c {aa} {cc}", Problem.bad_name),
+    ("b\u{7f} {aa} {cc}", Problem.bad_name),
+    ("ß {aa} {cc}", Problem.bad_name),
+    ("\u{feff}# Next", Problem.bad_update),
     ("b {aa}0 {cc}", Problem.bad_digest),
     ("b {aa} any", Problem.bad_digest),
     ("b {cc} {aa}", Problem.unknown_digest),
@@ -49,7 +51,7 @@ test "the first bad line is rejected with its number" {
 test "a name has to be UTF-8" {
   expect parse(concat([[0xff], " {aa} {cc}"]), trusted) fails InvalidLine {
     line_number: 1,
-    problem: :bad_update,
+    problem: :bad_name,
   }
 }
 
