@@ -1138,3 +1138,30 @@ test "comments, stages and the names of sets needn't be ASCII" with scenarios {
     }
   })
 }
+
+const nothing_checked = "--any can't list every register that the log extends, "
+  + "since its sets would accept an unmeasured boot"
+
+test "a list has to leave out a register that the log extends" with scenarios {
+  with_readme_machine("", () => {
+    expect run_command("policy good.log --any 0,4,9") == bad_input(nothing_checked)
+    expect run_command("policy good.log --any 0,1,9")
+      == printed(set_text("trusted", [(0, "any"), (1, "any"), (4, after_old_kernel), (9, "any")]))
+  })
+}
+
+test "a list that checks nothing is reported after the log's errors, and before the updates'"
+    with scenarios {
+  command = "{policy_with_updates} --any 9,1,0,4"
+  with_readme_machine("not an update\n", () => {
+    expect run_command(command) == bad_input(nothing_checked)
+
+    write_file("good.log", "")
+    expect run_command(command)
+      == bad_input("good.log: no events, so its policy would accept an unmeasured boot")
+
+    write_file("good.log", "{readme_log(old_kernel)}rom")
+    expect run_command(command)
+      == bad_input("good.log: line 4: expected a stage, a register and a digest")
+  })
+}
