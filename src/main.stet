@@ -243,6 +243,9 @@ fn release_secret(options: ReleaseOptions) uses files.read, Stdout.write_unbuffe
 fn policy_for(boot: [Event], updates: Updates, name: SetName, unchecked: Unchecked) -> Text {
   claim accepts_only(result, name, boot, updates, unchecked)
   claim adds_only(result, boot, updates, unchecked)
+  claim if any event in boot { not unchecked[event.register] } {
+    checks_measured_registers(result, boot)
+  }
 
   choices = update.combinations(updates)
   var text = ""
@@ -256,6 +259,10 @@ fn policy_for(boot: [Event], updates: Updates, name: SetName, unchecked: Uncheck
       is_set_for(set, name, boot, updates, choices[done], unchecked)
     }
 
+    invariant every set in sets {
+      every register: Register { (set.expected[register] is none) == unchecked[register] }
+    }
+
     trusted = update.registers_under(boot, updates, choice)
     set = RegisterSet.for_boot(update.set_name(name, updates, choice), trusted, unchecked)
     prove is_set_for(set, name, boot, updates, choice, unchecked)
@@ -264,6 +271,12 @@ fn policy_for(boot: [Event], updates: Updates, name: SetName, unchecked: Uncheck
   }
 
   proof accepts_its_boots(text, sets, name, boot, updates, choices, unchecked)
+  prove every other: List<RegisterSet> {
+    if policy_file.are_sets_of(text, other) { other == sets }
+  } by {
+    policy_file.has_one_reading(text, other, sets)
+  }
+
   text
 }
 
@@ -271,7 +284,10 @@ fn print_policy(log: Path, options: PolicyOptions) uses files.read, Stdout.write
   // It prints a policy for the log's boot under the named updates, once, and nothing else.
   claim before io.write_stdout(text) {
     any read_log(_, _) returned events {
-      has_read_log(log, events) and events.size > 0 and is_policy_for(text, events, options)
+      has_read_log(log, events)
+        and events.size > 0
+        and is_policy_for(text, events, options)
+        and checks_measured_registers(text, events)
     }
   }
 

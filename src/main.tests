@@ -1165,3 +1165,20 @@ test "a list that checks nothing is reported after the log's errors, and before 
       == bad_input("good.log: line 4: expected a stage, a register and a digest")
   })
 }
+
+test "no computed policy gives the secret to a boot that measured nothing" (
+  trusted: List<Step>,
+  changes: List<Change>,
+  slots: List<Slot>,
+  other: Register,
+) with scenarios {
+  listed = slots.map(slot => slot.index) + [Int(other)]
+  with_updates(changes_text(good_changes(changes, trusted)), () => {
+    write_file("good.log", steps_log(trusted))
+    added = run_command("{policy_with_updates} {any_option(listed)}").stdout
+    write_file("policy", good_set("current") + added)
+    write_file("boot.log", "")
+    outcome = run_command(release_command)
+    expect (outcome.exit_code, outcome.stdout) == (1, "")
+  })
+}

@@ -275,6 +275,17 @@ spec fn accepts_only(
   }
 }
 
+// Whether each of the text's sets checks a register that the boot extends.
+spec fn checks_measured_registers(text: [u8], boot: [Event]) -> Bool {
+  every sets: List<RegisterSet> {
+    if policy_file.are_sets_of(text, sets) {
+      every set in sets {
+        any event in boot { set.expected[event.register] is not none }
+      }
+    }
+  }
+}
+
 // Whether these are the boot's registers under some combination, apart from the unchecked ones.
 spec fn is_updated_boot(
   registers: Registers,
