@@ -1,12 +1,7 @@
 # Notes
 
 ## Open questions about the spec
-- **Should `--any` take all sixteen registers?** The ticket allows any list, but that set would be
-  all `any`, which is invalid. Appended to a policy, it would stop every boot, against rule 8. So
-  that list is refused as a wrong argument.
-- **Should `--any` be refused if it lists every register that the log extends?** The set then checks
-  only that the others are zeros, so it accepts a boot that measured nothing, which is why an empty
-  log is refused. The ticket asks for that set and no rule below forbids it, so it's printed.
+None.
 
 ## Rules that must always hold
 1. My secret is written only when every register of one policy set matches the boot. Matching a
@@ -30,12 +25,13 @@
 10. When the lines that `--updates` adds to a report blame an event, no combination agrees with the
     log up to and including that event.
 11. An accepted updates file has no name with a character that I can't see.
+12. Every computed set checks a register that my trusted log extends.
 
 ## Other rules
 - A set lists all sixteen registers so that a lost line can't loosen it. A computed set has `any`
   for just the registers that `--any` lists.
-- A bad `--any` list is reported before any file is read. A register's number may have leading
-  zeros, there as in a log.
+- An `--any` list that's malformed, or has all sixteen registers, is reported before any file is
+  read. A register's number may have leading zeros, there as in a log.
 - Given the secret's file by mistake, `policy` shows the number of a bad line, or hashes of the
   secret if that reads as a log, or its names and hashes if it reads as updates to the log.
 - Events are compared with the reference by their position, and stage names are ignored. If one log
@@ -50,7 +46,8 @@
   combination from which the log departs latest. Not departing is latest of all, and the earliest
   combination wins a tie, so an update that explains nothing more isn't named.
 - `policy` prints a set for every combination, even if two have the same values or the same name. It
-  prints nothing if an input is bad, and reports the log's error before the updates file's.
+  prints nothing if an input is bad, and reports the log's error first, then an `--any` list that
+  has every register that the log extends, and then the updates file's error.
 - Digests in the updates file are compared by value, whatever their case, and names byte for byte.
 - A bad line anywhere in the log or the policy stops a release, even if an earlier set matches.
 - A set that's all `any`, a policy with no sets, and an empty secret are errors.

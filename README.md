@@ -62,9 +62,9 @@ unlock counted.log  # prints the secret
 `policy --any LIST` prints `any` for the listed registers in every set, so they may hold anything.
 LIST is register numbers with commas between them and no spaces, such as `7,1,12`, in any order and
 with any repeats. The events of those registers still have to be valid, and a refusal still compares
-them with the reference, so it may blame one. A list of all sixteen is refused, since a set has to
-check a register. **Leave the registers that measure your components off the list:** if it has every
-register that the log extends, the set accepts even a boot that measured nothing.
+them with the reference, so it may blame one. A list that has every register that the log extends is
+refused, since its sets would accept a boot that measured nothing. **Leave the registers that
+measure your components off the list,** or any component will do there.
 
 The secret goes to standard output, byte for byte, and only if /dev/stdout shows that to be a pipe.
 No option names the pipe, so for a named one, use `> FIFO`.
@@ -150,7 +150,9 @@ Explaining a refusal:
 
 Computing a policy:
 - Given valid inputs and a log that has an event, `policy` prints one set for each combination, in
-  order and with its name, unless the output fails. Without updates, that's one set.
+  order and with its name, unless `--any` lists every register that the log extends, or the output
+  fails. Without updates, that's one set.
+- Each set checks a register that the log extends.
 - Each set accepts the trusted boot under its combination, whatever the registers that `--any` lists
   hold. It accepts no boot that differs from that one in another register.
 - If all of that output is appended to a valid policy, the result is valid. It accepts just the

@@ -295,12 +295,14 @@ fn print_policy(log: Path, options: PolicyOptions) uses files.read, Stdout.write
   claim if succeeds { io.write_stdout returned _ }
   claim never uses Stdout except [io.write_stdout]
 
-  // Any valid log that has an event gets a policy, unless the updates or the output are at fault.
+  // Any valid log that has an event gets a policy, unless `--any`, the updates or the output are at
+  // fault.
   claim if fails failure {
     match failure {
       :refused(_) => false
       :bad_input(message) => is_log_error(log, none, message)
         or has_read_log(log, [])
+        or has_bad_list(log, options, message)
         or has_bad_updates(log, options, message)
       :write_failed(_) => io.write_stdout failed _
     }
@@ -324,14 +326,21 @@ fn print_policy(log: Path, options: PolicyOptions) uses files.read, Stdout.write
     )
   }
 
-  updates: Updates = match options.updates {
-    some(file) => read_updates(file.path(), events, secret: none)
-    none => []
-  }
-
   unchecked = match options.unchecked {
     some(list) => register_list.unchecked(list)
     none => policy.all_checked
+  }
+
+  if events.all(event => unchecked[event.register]) {
+    fail Failure.bad_input(
+      "--any can't list every register that the log extends, "
+        + "since its sets would accept an unmeasured boot"
+    )
+  }
+
+  updates: Updates = match options.updates {
+    some(file) => read_updates(file.path(), events, secret: none)
+    none => []
   }
 
   io.write_stdout(policy_for(events, updates, options.name, unchecked)) catch e {

@@ -1064,6 +1064,8 @@ test "the sets for a list are the model's, edited by hand" (
     outcome = run_command("{policy_with_updates} {any_option(listed)}")
     if Set.of(listed).size == 16 {
       expect_bad_list(outcome)
+    } else if trusted.all(step => listed.has(step.slot.index)) {
+      expect outcome == bad_input(nothing_checked)
     } else {
       expect outcome == CommandResult { stdout: model_any(model_policy(trusted, good), listed) }
     }
@@ -1071,7 +1073,7 @@ test "the sets for a list are the model's, edited by hand" (
 }
 
 test "an appended set lets a boot differ in the listed registers, and in no other" with scenarios {
-  listed: List<Int> = each([4], [15, 0, 9], [0, 4, 9], List.filled_by(15, at => at + 1))
+  listed: List<Int> = each([4], [15, 0, 9], [0, 4], List.filled_by(15, at => at + 1))
   trusted = machine_log(fw1, linux6, initrd6)
   with_tool(() => {
     write_file("next.log", trusted)

@@ -117,11 +117,25 @@ spec fn is_updates_error(path: Path, trusted: [Event], secret: Path?, message: S
   }
 }
 
-// Whether the log is valid and has an event, and something is really wrong with its updates.
+spec fn lists_all_measured(options: PolicyOptions, boot: [Event]) -> Bool {
+  options.unchecked is some(list)
+    and every event in boot { register_list.lists(list, event.register) }
+}
+
+// Whether the log is valid and has an event, `--any` lists every register that it extends, and the
+// message names that option.
+spec fn has_bad_list(log: Path, options: PolicyOptions, message: Str) -> Bool {
+  message.starts_with("--any ") and any read_log(_, _) returned events {
+    has_read_log(log, events) and events.size > 0 and lists_all_measured(options, events)
+  }
+}
+
+// Whether the log and `--any` are fine, and something is really wrong with the updates.
 spec fn has_bad_updates(log: Path, options: PolicyOptions, message: Str) -> Bool {
   options.updates is some(file) and any read_log(_, _) returned events {
     has_read_log(log, events)
       and events.size > 0
+      and not lists_all_measured(options, events)
       and is_updates_error(file.path(), events, none, message)
   }
 }
