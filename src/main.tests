@@ -1184,3 +1184,26 @@ test "no computed policy gives the secret to a boot that measured nothing" (
     expect (outcome.exit_code, outcome.stdout) == (1, "")
   })
 }
+
+fn release_with_secret(value: Str) -> CommandResult {
+  run_command(release_command.replace("--secret key", "'--secret={value}'"))
+}
+
+const invalid_secret = "--secret: the path or the operation is invalid"
+
+test "a secret that's given in place of its file's name isn't shown" with scenarios {
+  with_readme_machine("", () => {
+    expect release_with_secret("open sesame") == bad_input("--secret: no such file or folder")
+
+    write_file("disk.key", "")
+    expect release_with_secret("disk.key") == bad_input("--secret: the secret is empty")
+  })
+}
+
+test "a secret that's too long for a file's name isn't shown, on any boot" with scenarios {
+  kernel = each(old_kernel, new_kernel)
+  with_readme_machine("", () => {
+    write_file("boot.log", readme_log(kernel))
+    expect release_with_secret("k".repeat(300)) == bad_input(invalid_secret)
+  })
+}
