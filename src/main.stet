@@ -200,9 +200,7 @@ fn release_secret(options: ReleaseOptions) uses files.read, Stdout.write_unbuffe
   claim never uses Console except [release.deliver]
 
   // The failure doesn't depend on the secret, whose file is read only by `load`.
-  claim if fails failure {
-    release.load never called or words_release_error(failure, options.secret.path())
-  }
+  claim if fails failure { release.load never called or words_release_error(failure) }
 
   claim never uses files except [read_file, release.load, release.deliver]
 

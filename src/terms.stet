@@ -61,13 +61,21 @@ spec fn has_compared(file: io.File, secret: Path, is_secret: Bool) -> Bool {
   }
 }
 
+// Whether the message has just the option's name and the system's reason. It can't depend on what
+// was given as `--secret`, which may be the secret itself.
+spec fn gives_only_reason(message: Str, reason: system.FsError) -> Bool {
+  message == io.Error { path: "--secret", reason }.unquoted()
+}
+
 // Whether the input was found to be the secret's file, or the system couldn't tell, and the message
 // says which.
 spec fn may_be_secret(input: Path, secret: Path, message: Str) -> Bool {
   any io.open(opened) returned file {
     is_secret = has_compared(file, secret, is_secret: true)
       and message == "{input.display()}: this is the secret's file"
-    is_unknown = (any io.stat(path) failed error { path == secret and message == error.unquoted() })
+    is_unknown = (any io.stat(path) failed error {
+      path == secret and gives_only_reason(message, error.reason)
+    })
       or any io.File.stat(source) failed error {
         identical(source, file) and message == error.unquoted()
       }
@@ -207,14 +215,15 @@ spec fn is_report_of_boot(lines: [Text], options: ReleaseOptions) -> Bool {
   }
 }
 
-// Whether this only puts into words how `load` or `deliver` failed, and adds nothing of the secret.
-spec fn words_release_error(failure: Failure, secret: Path) -> Bool {
+// Whether this only puts into words how `load` or `deliver` failed, and adds nothing of the secret
+// or of its file's name.
+spec fn words_release_error(failure: Failure) -> Bool {
   match failure {
     :refused(_) => false
     :bad_input(message) => (release.load failed release.EmptySecret(_)
-        and message == "{secret.display()}: the secret is empty")
+        and message == "--secret: the secret is empty")
       or any release.load(_) failed cause {
-        cause is io.Error(error) and message == error.unquoted()
+        cause is io.Error(error) and gives_only_reason(message, error.reason)
       }
     :write_failed(message) => (release.deliver failed release.MissingOutput(_)
         and message == "/dev/stdout is missing, so standard output can't be checked")
