@@ -1,7 +1,10 @@
 # Notes
 
 ## Open questions about the spec
-None.
+- **Should the program be allowed to read any file, to make rule 13 complete?** If `--secret` names
+  a link through /proc/self/root or /proc/self/cwd, Stet's runtime denies it, and prints a line of
+  its own with that name (gap 15 of REVIEWS.md). That takes a link that really exists, so the value
+  isn't a secret given by a slip, and the limits in package.stet stay as they are.
 
 ## Rules that must always hold
 1. My secret is written only when every register of one policy set matches the boot. Matching a
@@ -26,6 +29,7 @@ None.
     log up to and including that event.
 11. An accepted updates file has no name with a character that I can't see.
 12. Every computed set checks a register that my trusted log extends.
+13. An error about my stored secret never quotes what I gave as `--secret`.
 
 ## Other rules
 - A set lists all sixteen registers so that a lost line can't loosen it. A computed set has `any`
@@ -57,6 +61,8 @@ None.
 - A computed set is called `trusted` unless `--name` is given.
 - An error never quotes a file's contents, and the secret's file is never read as the log, the
   policy, the reference or the updates of a release, under any name.
+- An error about another input names that input as its own option gave it, even if `--secret` has
+  the same value.
 - If the secret's file is missing, a refusal is reported as usual. If the system can't look it up at
   all, no input can be told from it, so the run ends with that error and no report.
 - A /dev/stdout whose links form a loop counts as missing. Any other failure to look it up is

@@ -74,6 +74,9 @@ the same pipe, as after `2>&1 | tee`. To keep the reports, use `2> boot.txt`. Th
 who reads any other pipe: if standard output is a container's log, and standard error is a different
 pipe, the secret goes into that log.
 
+An error about the stored secret says `--secret` in place of the file's name, as in
+`bootgate: --secret: no such file or folder`, in case you gave the secret itself there.
+
 **An early boot image** needs /dev/stdout and /dev/stderr to lead to the program's own streams. On
 Linux, mount /proc, and link them to /proc/self/fd/1 and /proc/self/fd/2. Without /dev/stdout, a
 good boot ends with exit code 3, and says that it's missing. Without /dev/stderr, a shared pipe
@@ -128,6 +131,7 @@ Releasing the secret:
   only if that's what it found.
 - A release's reports and errors tell nothing about the secret, except that it's empty or the system
   couldn't read or write it. The secret's file is never read as another input, even through a link.
+- An error about the stored secret has only `--secret` and a reason, and never that option's value.
 
 Reading files:
 - A log is accepted exactly when all its lines are blank or valid events, and every event is kept,
@@ -175,6 +179,8 @@ Both commands:
   every boot. So add to a copy of the policy, and put it in place only after exit code 0.
 - Only the file that `--secret` names is known to be the secret. A copy of it is read like any other
   input, and `policy` reads whichever file it's given.
+- Stet's runtime denies a link that's named through /proc/self/root or /proc/self/cwd, and prints a
+  line of its own with that name, even for `--secret`.
 
 **Enforced by the compiler:** only the release layer can look inside the loaded secret, and nothing
 that holds it can print to standard error. The parsing, replay and policy layers can't do any input

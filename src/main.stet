@@ -54,6 +54,11 @@ fn invalid_line(path: Path, invalid: InvalidLine) -> Failure {
   :bad_input("{path.display()}: line {invalid.line_number}: {invalid.problem.message}")
 }
 
+// This names the option and not the file, since by a slip its value may be the secret itself.
+fn secret_error(reason: system.FsError) -> Failure {
+  :bad_input(io.Error { path: "--secret", reason }.unquoted())
+}
+
 // Reports quote the inputs, so none may be the secret's file, by a slip or through a link. This
 // compares the open file, since its name could be swapped between a check and a read.
 fn read_file(path: Path, secret: Path?) -> List<u8> {
@@ -69,7 +74,7 @@ fn read_file(path: Path, secret: Path?) -> List<u8> {
 
   {
     file = io.open(path)
-    if secret is some(secret_path) and is_file_at(file, secret_path) {
+    if secret is some(secret_path) and is_secret_file(file, secret_path) {
       fail Failure.bad_input("{path.display()}: this is the secret's file")
     }
 
@@ -79,9 +84,10 @@ fn read_file(path: Path, secret: Path?) -> List<u8> {
   }
 }
 
-fn is_file_at(file: io.File, path: Path) -> Bool {
+fn is_secret_file(file: io.File, secret: Path) -> Bool {
   opened = file.stat()
-  io.stat(path) is some(found) and found.is_same_file(opened)
+  found = io.stat(secret) catch error { fail secret_error(error.reason) }
+  found is some(stored) and stored.is_same_file(opened)
 }
 
 fn read_log(path: Path, secret: Path?) -> List<Event> {
@@ -121,10 +127,10 @@ fn read_updates(path: Path, trusted: [Event], secret: Path?) -> Updates {
 
 fn load_secret(path: Path) -> release.Secret {
   release.load(path) catch e {
-    fail Failure.bad_input(match e {
-      io.Error(error) => error.unquoted()
-      release.EmptySecret(_) => "{path.display()}: the secret is empty"
-    })
+    fail match e {
+      io.Error(error) => secret_error(error.reason)
+      release.EmptySecret(_) => Failure.bad_input("--secret: the secret is empty")
+    }
   }
 }
 

@@ -226,6 +226,11 @@ test "the reference's name can't add a line to a report, or color it" with scena
   })
 }
 
+// What an error calls one of the release's files.
+fn label_of(file: Str) -> Str {
+  if file == "key" { "--secret" } else { file }
+}
+
 test "an invalid input releases nothing, even after a part that matches" with scenarios {
   (file, contents, message) = each(
     ("boot.log", "{good_log}shell 16 {ones}\n", "line 4: the register isn't a number from 0 to 15"),
@@ -239,7 +244,7 @@ test "an invalid input releases nothing, even after a part that matches" with sc
   )
   with_tool(() => {
     write_file(file, contents)
-    expect run_command(release_command) == bad_input("{file}: {message}")
+    expect run_command(release_command) == bad_input("{label_of(file)}: {message}")
   })
 }
 
@@ -247,7 +252,7 @@ test "a missing input releases nothing" with scenarios {
   file = each("boot.log", "policy", "key")
   with_tool(() => {
     remove_file(file)
-    expect run_command(release_command) == bad_input("{file}: no such file or folder")
+    expect run_command(release_command) == bad_input("{label_of(file)}: no such file or folder")
   })
 }
 
@@ -256,7 +261,7 @@ test "an input that opens but can't be read releases nothing" with scenarios {
   with_tool(() => {
     remove_file(file)
     main_host().run_function(() => io.make_folders("./{file}"))
-    expect run_command(release_command) == bad_input("{file}: it's a folder")
+    expect run_command(release_command) == bad_input("{label_of(file)}: it's a folder")
   })
 }
 
@@ -1189,8 +1194,6 @@ fn release_with_secret(value: Str) -> CommandResult {
   run_command(release_command.replace("--secret key", "'--secret={value}'"))
 }
 
-const invalid_secret = "--secret: the path or the operation is invalid"
-
 test "a secret that's given in place of its file's name isn't shown" with scenarios {
   with_readme_machine("", () => {
     expect release_with_secret("open sesame") == bad_input("--secret: no such file or folder")
@@ -1204,6 +1207,7 @@ test "a secret that's too long for a file's name isn't shown, on any boot" with 
   kernel = each(old_kernel, new_kernel)
   with_readme_machine("", () => {
     write_file("boot.log", readme_log(kernel))
-    expect release_with_secret("k".repeat(300)) == bad_input(invalid_secret)
+    expect release_with_secret("k".repeat(300))
+      == bad_input("--secret: the path or the operation is invalid")
   })
 }

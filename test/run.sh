@@ -88,5 +88,9 @@ ln key linked.log
 expect_exit 2 release_to_pipe linked.log
 expect_text err "this is the secret's file"
 
+# A secret that's given in place of its file's name isn't shown, even if it's too long for one.
+expect_exit 2 "$PROGRAM" release $inputs --secret "$(seq -s ' ' 200)"
+echo 'bootgate: --secret: the path or the operation is invalid' | cmp err -
+
 expect_exit 0 "$PROGRAM" --help
 expect_text out usage
