@@ -1,0 +1,87 @@
+#!/usr/bin/env python3
+# Checks that updates add little to the built program's time on a long log.
+import hashlib
+import math
+import os
+import resource
+import subprocess
+from functools import cache
+from pathlib import Path
+
+PROGRAM = os.environ["PROGRAM"]
+RELEASE = "release --log boot.log --policy policy --reference good.log --secret key"
+
+
+# Here an event is a register and a word, and its digest is that word's hash.
+@cache
+def digest(word):
+    return hashlib.sha256(word.encode()).hexdigest()
+
+
+def write_log(name, events):
+    Path(name).write_text("".join(f"s {register} {digest(word)}\n" for register, word in events))
+
+
+# An update is a list of the words that it replaces.
+def write_updates(updates):
+    Path("updates").write_text("".join(
+        f"u{at} {digest(word)} {digest('new ' + word)}\n"
+        for at, words in enumerate(updates)
+        for word in words
+    ))
+
+
+def updated(events, updates, chosen):
+    replaced = {word for at in chosen for word in updates[at]}
+    return [(register, "new " + word if word in replaced else word) for register, word in events]
+
+
+def seconds_used():
+    usage = resource.getrusage(resource.RUSAGE_CHILDREN)
+    return usage.ru_utime + usage.ru_stime
+
+
+# The run is killed if it takes much more processor time than it does without the updates, which
+# allows for a machine that's slow or busy.
+def run_with_updates(command):
+    arguments = [PROGRAM, *command.split()]
+    start = seconds_used()
+    subprocess.run(arguments, capture_output=True)
+    limit = math.ceil(5 * (seconds_used() - start)) + 2
+    run = subprocess.run(
+        [*arguments, "--updates", "updates"],
+        capture_output=True,
+        text=True,
+        preexec_fn=lambda: resource.setrlimit(resource.RLIMIT_CPU, (limit, limit)),
+    )
+    assert run.returncode >= 0, f"{command} was killed, with a limit of {limit} s"
+    return run
+
+
+# The boot has the chosen updates, and its last event has been tampered with.
+def check_refusal(events, updates, chosen):
+    write_log("good.log", events + [(9, "init")])
+    write_log("boot.log", updated(events, updates, chosen) + [(9, "rootkit")])
+    write_updates(updates)
+    Path("policy").write_bytes(subprocess.check_output([PROGRAM, "policy", "good.log"]))
+    run = run_with_updates(RELEASE)
+    lines = run.stderr.splitlines()
+    assert (run.returncode, run.stdout) == (1, ""), run
+    if chosen:
+        names = "+".join(f"u{at}" for at in chosen)
+        last = len(events) + 1
+        blame = f"with {names}, the log first departs from the reference at event {last}:"
+        assert lines[-3] == blame, run
+    else:
+        assert lines[-1] == "no update explains more of the log", run
+
+
+Path("key").write_text("disk secret")
+STAGES = [f"stage{at}" for at in range(12)]
+
+# One module is measured a million times, and has an update.
+check_refusal(
+    [(10, "module")] * 1_000_000 + [(4, stage) for stage in STAGES[:11]],
+    [[word] for word in ["module", *STAGES[:11]]],
+    chosen=[],
+)
