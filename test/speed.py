@@ -3,6 +3,7 @@
 import hashlib
 import math
 import os
+import random
 import resource
 import subprocess
 from functools import cache
@@ -10,6 +11,7 @@ from pathlib import Path
 
 PROGRAM = os.environ["PROGRAM"]
 RELEASE = "release --log boot.log --policy policy --reference good.log --secret key"
+STAGES = [f"stage{at}" for at in range(12)]
 
 
 # Here an event is a register and a word, and its digest is that word's hash.
@@ -76,8 +78,20 @@ def check_refusal(events, updates, chosen):
         assert lines[-1] == "no update explains more of the log", run
 
 
+# Returns 200,000 events that repeat some modules, and twelve updates that each replace one stage.
+# Most of the modules are in one or two of those updates too.
+def draw_modules(rng, count, registers):
+    modules = [f"module{at}" for at in range(count)]
+    words = modules * (200_000 // count)
+    rng.choice([rng.shuffle, list.sort, lambda in_turn: None])(words)
+    updates = [[stage] for stage in STAGES]
+    owners = rng.sample(updates, rng.randint(1, 2))
+    for module in rng.sample(modules, rng.randint(count // 2 + 1, count)):
+        rng.choice(owners).append(module)
+    return [(rng.choice(registers), word) for word in words], updates
+
+
 Path("key").write_text("disk secret")
-STAGES = [f"stage{at}" for at in range(12)]
 
 # One module is measured a million times, and has an update.
 check_refusal(
@@ -85,3 +99,12 @@ check_refusal(
     [[word] for word in ["module", *STAGES[:11]]],
     chosen=[],
 )
+
+# A refusal is quick whichever digests repeat, in whatever order, and whichever updates are there.
+rng = random.Random(1)
+for count in [1, 2, 3, 12, 100, 1000]:
+    modules, updates = draw_modules(rng, count, registers=rng.sample(range(16), 2))
+    stages = [(rng.randrange(16), stage) for stage in STAGES]
+    early = rng.randrange(2)
+    chosen = [at for at in range(12) if rng.random() < 0.5]
+    check_refusal(stages[:early] + modules + stages[early:], updates, chosen)
