@@ -200,5 +200,5 @@ and 300 MB.
 
 **Speed with updates.** `policy` replays the log once for each combination, so all 4,096 take 0.1 s
 for a hundred events, and about a minute for 70,000. A refusal compares a million events under all
-of them in about a second, though it can take half a minute or more if the updates have a million
-lines too.
+of them in about a second, however often the log repeats a digest. Each 10,000 different digests
+that the updates replace can add a second or two.

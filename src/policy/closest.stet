@@ -1,7 +1,7 @@
 // Finds the combination of updates that explains the most of a boot's log.
 pub module
 
-import replay { Event }
+import replay { Digest, Event }
 import replay/divergence { agree_before }
 import ./update { Choice, Updates, combinations, digest_under, is_combination, is_rising, updated }
 
@@ -24,11 +24,14 @@ pub spec fn is_closest(
 }
 
 // This goes through the log once, and not once for each of up to 4,096 combinations. Only an event
-// that some update replaces can tell them apart.
+// that some update replaces can tell them apart, and only the first with each digest.
 pub fn combination(log: [Event], reference: [Event], updates: Updates) -> Choice {
   claim is_closest(log, reference, updates, result)
 
   var agreeing = combinations(updates)
+
+  // What all of those combinations make of each replaced digest that's been seen.
+  var settled = Map<Digest, Digest>()
   for at, event in log {
     invariant agreeing.size > 0 and is_rising(agreeing)
     invariant every choice: Choice {
@@ -37,13 +40,22 @@ pub fn combination(log: [Event], reference: [Event], updates: Updates) -> Choice
           and agree_before(log, updated(reference, updates, choice), at))
     }
 
+    invariant every from: Digest {
+      if settled.get(from) is some(to) {
+        every choice in agreeing { digest_under(updates, choice, from) == to }
+      }
+    }
+
     known = reference.get(at) else break
     if event.register != known.register { break }
 
-    if updates.any(update => update.replacements.has(known.digest)) {
+    if settled.get(known.digest) is some(expected) {
+      if event.digest != expected { break }
+    } else if updates.any(update => update.replacements.has(known.digest)) {
       left = agreeing.filter(choice => digest_under(updates, choice, known.digest) == event.digest)
       if left.is_empty() { break }
       agreeing = left
+      settled[known.digest] = event.digest
     } else if event.digest != known.digest {
       break
     }

@@ -42,3 +42,11 @@ test "rivals aren't combined to explain more" {
   rivals: Updates = [replacing([(1, 11), (4, 14)]), replacing([(2, 12), (4, 14)])]
   expect combination(log_of([11, 12, 3, 14]), reference, rivals) == 0b01
 }
+
+test "a digest that's repeated has to be updated every time, or never" {
+  repeating = log_of([1, 1, 2])
+  expect combination(log_of([11, 11, 12]), repeating, updates) == 0b011
+  expect combination(log_of([1, 1, 12]), repeating, updates) == 0b010
+  expect combination(log_of([11, 1, 12]), repeating, updates) == 0b001
+  expect combination(log_of([1, 11, 12]), repeating, updates) == 0b000
+}
