@@ -78,6 +78,25 @@ def check_refusal(events, updates, chosen):
         assert lines[-1] == "no update explains more of the log", run
 
 
+# No two of the updates are rivals, so there's a set for each choice. Two of them are checked.
+def check_policy(events, updates, unchecked):
+    write_log("good.log", events)
+    write_updates(updates)
+    option = f"--any {','.join(map(str, unchecked))}" if unchecked else ""
+    run = run_with_updates(f"policy good.log {option}")
+    sets = run.stdout.split("\nset ")[1:]
+    assert (run.returncode, run.stderr, len(sets)) == (0, "", 4096), run.stderr
+    for choice in [0b0101_1010_0110, 0b1010_0101_1001]:
+        chosen = [at for at in range(12) if choice >> at & 1]
+        values = ["00" * 32] * 16
+        for register, word in updated(events, updates, chosen):
+            joined = bytes.fromhex(values[register] + digest(word))
+            values[register] = hashlib.sha256(joined).hexdigest()
+        entries = [f"{at} {'any' if at in unchecked else values[at]}" for at in range(16)]
+        name = "+".join(["trusted", *(f"u{at}" for at in chosen)])
+        assert sets[choice].splitlines() == [name, *entries], sets[choice]
+
+
 # Returns 200,000 events that repeat some modules, and twelve updates that each replace one stage.
 # Most of the modules are in one or two of those updates too.
 def draw_modules(rng, count, registers):
@@ -108,3 +127,11 @@ for count in [1, 2, 3, 12, 100, 1000]:
     early = rng.randrange(2)
     chosen = [at for at in range(12) if rng.random() < 0.5]
     check_refusal(stages[:early] + modules + stages[early:], updates, chosen)
+
+# Twelve stages are followed by a long register, which no update touches or no set checks.
+boot = [(at % 8, stage) for at, stage in enumerate(STAGES)]
+files = [(10, f"file{at}") for at in range(200_000)]
+updates = [[stage] for stage in STAGES]
+check_policy(boot + files, updates, unchecked=[10])
+check_policy(boot + files, updates, unchecked=[])
+check_policy(boot + files, [[STAGES[0], "file0"], *updates[1:]], unchecked=[10])
