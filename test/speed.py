@@ -135,3 +135,14 @@ updates = [[stage] for stage in STAGES]
 check_policy(boot + files, updates, unchecked=[10])
 check_policy(boot + files, updates, unchecked=[])
 check_policy(boot + files, [[STAGES[0], "file0"], *updates[1:]], unchecked=[10])
+
+# A policy is quick if no long register is both checked and updated, wherever their events are.
+for count in [1, 12, 1000, 50_000]:
+    registers = rng.sample(range(16), 16)
+    short, unchecked, untouched = registers[:4], registers[4 : rng.randint(5, 12)], registers[12:]
+    modules, updates = draw_modules(rng, count, registers=unchecked)
+    events = modules + [(rng.choice(untouched), word) for _, word in files]
+    rng.shuffle(events)
+    for stage in STAGES:
+        events.insert(rng.randrange(len(events)), (rng.choice(short), stage))
+    check_policy(events, updates, unchecked)
