@@ -198,7 +198,9 @@ the tests run as root), on inputs that are swapped for the secret as it runs, on
 sets, on twelve updates, and against Python's hashlib on a million events, which take under a second
 and 300 MB.
 
-**Speed with updates.** `policy` replays the log once for each combination, so all 4,096 take 0.1 s
-for a hundred events, and about a minute for 70,000. A refusal compares a million events under all
-of them in about a second, however often the log repeats a digest. Each 10,000 different digests
-that the updates replace can add a second or two.
+**Speed with updates.** `policy` computes all 4,096 sets for a million events in about a second,
+unless **a long register is both checked and updated.** From its first event that an update
+replaces, that register is replayed for each combination, and 70,000 such events take about a
+minute. A refusal compares a million events under all of the combinations in about a second, however
+often the log repeats a digest. Each 10,000 different digests that the updates replace can add a
+second or two to that.

@@ -16,6 +16,7 @@ import parsing/log_file
 import parsing/policy_file
 import parsing/register_list { RegisterList }
 import parsing/updates_file
+import policy/partial_replay { PartialReplay }
 import policy/update { Choice, Updates }
 import ./report
 
@@ -252,6 +253,7 @@ fn policy_for(boot: [Event], updates: Updates, name: SetName, unchecked: Uncheck
   }
 
   choices = update.combinations(updates)
+  partial = PartialReplay.of(boot, updates, unchecked)
   var text = ""
   spec var sets = List<RegisterSet>()
   for at, choice in choices {
@@ -267,7 +269,7 @@ fn policy_for(boot: [Event], updates: Updates, name: SetName, unchecked: Uncheck
       every register: Register { (set.expected[register] is none) == unchecked[register] }
     }
 
-    trusted = update.registers_under(boot, updates, choice)
+    trusted = partial.finish(updates, choice)
     set = RegisterSet.for_boot(update.set_name(name, updates, choice), trusted, unchecked)
     prove is_set_for(set, name, boot, updates, choice, unchecked)
     text.add(policy_file.format(set))

@@ -3,7 +3,9 @@ pub module
 
 import replay { Digest, Event }
 import replay/divergence { agree_before }
-import ./update { Choice, Updates, combinations, digest_under, is_combination, is_rising, updated }
+import ./update {
+  Choice, Updates, combinations, digest_under, is_combination, is_replaced, is_rising, updated,
+}
 
 // Whether this combination agrees with the log for some number of events, while none agrees for
 // more, and no earlier one for as many.
@@ -51,7 +53,7 @@ pub fn combination(log: [Event], reference: [Event], updates: Updates) -> Choice
 
     if settled.get(known.digest) is some(expected) {
       if event.digest != expected { break }
-    } else if updates.any(update => update.replacements.has(known.digest)) {
+    } else if is_replaced(updates, known.digest) {
       left = agreeing.filter(choice => digest_under(updates, choice, known.digest) == event.digest)
       if left.is_empty() { break }
       agreeing = left

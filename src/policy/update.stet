@@ -1,7 +1,7 @@
 // Updates to a trusted log, and the combinations in which they may be installed.
 pub module
 
-import replay { Digest, Event, Register, Registers }
+import replay { Digest, Event }
 import ./policy { SetName }
 
 pub const max_updates = 12
@@ -90,6 +90,10 @@ pub fn combinations(updates: Updates) -> List<Choice> {
   choices
 }
 
+pub fn is_replaced(updates: Updates, digest: Digest) -> Bool {
+  updates.any(update => update.replacements.has(digest))
+}
+
 // The digest that an event of the trusted log has once the chosen updates are applied.
 pub fn digest_under(updates: Updates, choice: Choice, digest: Digest) -> Digest {
   claim if is_combination(updates, choice) {
@@ -118,17 +122,6 @@ pub fn apply(log: [Event], updates: Updates, choice: Choice) -> List<Event> {
   claim result == updated(log, updates, choice)
 
   log.map(event => Event { ..event, digest: digest_under(updates, choice, event.digest) })
-}
-
-pub fn registers_under(log: [Event], updates: Updates, choice: Choice) -> Registers {
-  claim every register: Register {
-    result[register][..] == replay.value_after(updated(log, updates, choice), register)
-  }
-
-  // A log can be large, so it's only copied to be changed.
-  if choice == no_update { return replay.registers_after(log) }
-
-  replay.registers_after(apply(log, updates, choice))
 }
 
 pub spec fn chosen_names(updates: Updates, choice: Choice) -> List<Text> {

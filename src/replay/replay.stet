@@ -22,7 +22,7 @@ pub spec fn value_after(events: [Event], register: Register) -> [u8] {
   if last.register == register { sha256.sha256_of(before + last.digest[..]) } else { before }
 }
 
-fn extend(value: Digest, digest: Digest) -> Digest {
+pub fn extend(value: Digest, digest: Digest) -> Digest {
   claim result[..] == sha256.sha256_of(value[..] + digest[..])
 
   sha256.sha256(value[..] + digest[..])
