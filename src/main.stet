@@ -265,6 +265,7 @@ fn policy_for(boot: [Event], updates: Updates, name: SetName, unchecked: Uncheck
       is_set_for(set, name, boot, updates, choices[done], unchecked)
     }
 
+    // Each set checks every other register, and so any of them that the boot extends.
     invariant every set in sets {
       every register: Register { (set.expected[register] is none) == unchecked[register] }
     }
