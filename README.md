@@ -131,7 +131,8 @@ Releasing the secret:
   only if that's what it found.
 - A release's reports and errors tell nothing about the secret, except that it's empty or the system
   couldn't read or write it. The secret's file is never read as another input, even through a link.
-- An error about the stored secret has only `--secret` and a reason, and never that option's value.
+- An error in finding or reading the secret has only `--secret` and a reason, and never that
+  option's value.
 
 Reading files:
 - A log is accepted exactly when all its lines are blank or valid events, and every event is kept,
@@ -190,13 +191,14 @@ or output.
 all of them.
 
 **Only tested:** which line of a bad policy is blamed, which problem is given for a bad line of any
-file, which characters beyond ASCII the name of a set may have, that a bad `--any` list
-gets exit code 2 and an error that names the option, and the exact layout of a computed set. Whole
-runs are compared with a simple model, and with each other under different secrets. The built
-program is run on real pipes, with each kind of standard error, in a root folder with no /dev (if
-the tests run as root), on inputs that are swapped for the secret as it runs, on a policy of 10,000
-sets, on twelve updates, and against Python's hashlib on a million events, which take under a second
-and 300 MB.
+file, which characters beyond ASCII the name of a set may have, that an `--any` list that's
+malformed or has all sixteen gets exit code 2 and an error that names the option, the exact layout
+of a computed set, and that no computed set accepts an empty log, which rests on SHA-256. Whole runs
+are compared with a simple model, and with each other under different secrets. The built program is
+run on real pipes, with each kind of standard error, in a root folder with no /dev (if the tests run
+as root), on inputs that are swapped for the secret as it runs, on a policy of 10,000 sets, on
+twelve updates, and against Python's hashlib on a million events, which take under a second and
+300 MB. It's timed with twelve updates on long logs of many shapes.
 
 **Speed with updates.** `policy` computes all 4,096 sets for a million events in about a second,
 unless **a long register is both checked and updated.** From its first event that an update

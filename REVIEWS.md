@@ -1,4 +1,5 @@
 # Reviews
+Both bugs below have since been fixed, and so have gaps 3, 5, 9 and 13. The other gaps still stand.
 
 ## 2027-01-07, of commit cc97cde
 One bug was found. The commands below use the functions and files of README.md's example.
