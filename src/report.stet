@@ -57,34 +57,58 @@ spec fn shows_event(line: Str, label: Str, events: [Event], at: Int) -> Bool {
   line == "{label}line {event.line_number}: {stage} {event.register} {codec.hex_of(event.digest)}"
 }
 
-// Whether the lines show the earliest event that differs, or rightly say that none does.
-pub spec fn shows_departure(lines: [Text], log: [Event], reference: [Event]) -> Bool {
-  if agree_throughout(log, reference) {
-    return lines
-      == ["the log has the same events as the reference, which the policy doesn't accept"]
-  }
+fn describe(found: read Event?) -> Text {
+  event = found else return "has no more events"
 
-  lines.size == 3 and any at in 0..max(log.size, reference.size) {
-    is_first_divergence(log, reference, at)
-      and lines[0] == "the log first departs from the reference at event {at + 1}:"
+  // A stage's name comes from a boot that isn't trusted, so it mustn't control the console.
+  stage = printf.replace_control_chars(event.stage)
+  "line {event.line_number}: {stage} {event.register} {codec.hex(event.digest)}"
+}
+
+// Whether the lines show the earliest event at which the logs differ, under a heading that begins
+// with the prefix. If none does, `if_same` is the only line.
+spec fn shows_comparison(
+  lines: [Text],
+  log: [Event],
+  expected: [Event],
+  prefix: Str,
+  if_same: Str,
+) -> Bool {
+  if agree_throughout(log, expected) { return lines == [if_same] }
+
+  lines.size == 3 and any at in 0..max(log.size, expected.size) {
+    is_first_divergence(log, expected, at)
+      and lines[0] == "{prefix}the log first departs from the reference at event {at + 1}:"
       and shows_event(lines[1], "  log        ", log, at)
-      and shows_event(lines[2], "  reference  ", reference, at)
+      and shows_event(lines[2], "  reference  ", expected, at)
   }
+}
+
+fn compare(log: [Event], expected: [Event], prefix: Str, if_same: Str) -> List<Text> {
+  claim shows_comparison(result, log, expected, prefix, if_same)
+
+  at = first_divergence(log, expected) else return [if_same]
+  [
+    "{prefix}the log first departs from the reference at event {at + 1}:",
+    "  log        {describe(log.get(at))}",
+    "  reference  {describe(expected.get(at))}",
+  ]
+}
+
+pub spec fn shows_departure(lines: [Text], log: [Event], reference: [Event]) -> Bool {
+  if_same = "the log has the same events as the reference, which the policy doesn't accept"
+  shows_comparison(lines, log, reference, "", if_same)
 }
 
 pub fn departure(log: [Event], reference: [Event]) -> List<Text> {
   claim shows_departure(result, log, reference)
 
-  at = first_divergence(log, reference)
-    else return ["the log has the same events as the reference, which the policy doesn't accept"]
-  [
-    "the log first departs from the reference at event {at + 1}:",
-    "  log        {describe(log.get(at))}",
-    "  reference  {describe(reference.get(at))}",
-  ]
+  if_same = "the log has the same events as the reference, which the policy doesn't accept"
+  compare(log, reference, "", if_same)
 }
 
 // Whether the lines name the chosen updates, and compare the log with the reference under them.
+// No other combination may explain the event that they blame.
 spec fn shows_choice(
   lines: [Text],
   log: [Event],
@@ -96,16 +120,9 @@ spec fn shows_choice(
 
   names = update.chosen_names(updates, choice).join("+")
   expected = update.updated(reference, updates, choice)
-  if agree_throughout(log, expected) {
-    return lines == ["the log is the reference with {names}, which the policy doesn't accept"]
-  }
-
-  lines.size == 3 and any at in 0..max(log.size, expected.size) {
-    is_first_divergence(log, expected, at)
-      and lines[0] == "with {names}, the log first departs from the reference at event {at + 1}:"
-      and shows_event(lines[1], "  log        ", log, at)
-      and shows_event(lines[2], "  reference  ", expected, at)
-      and is_unexplained(log, reference, updates, at)
+  if_same = "the log is the reference with {names}, which the policy doesn't accept"
+  shows_comparison(lines, log, expected, "with {names}, ", if_same) and every at: Int {
+    if is_first_divergence(log, expected, at) { is_unexplained(log, reference, updates, at) }
   }
 }
 
@@ -138,19 +155,6 @@ pub fn departure_with_updates(log: [Event], reference: [Event], updates: Updates
 
   names = update.names(updates, choice).join("+")
   expected = update.apply(reference, updates, choice)
-  at = first_divergence(log, expected)
-    else return ["the log is the reference with {names}, which the policy doesn't accept"]
-  [
-    "with {names}, the log first departs from the reference at event {at + 1}:",
-    "  log        {describe(log.get(at))}",
-    "  reference  {describe(expected.get(at))}",
-  ]
-}
-
-fn describe(found: read Event?) -> Text {
-  event = found else return "has no more events"
-
-  // A stage's name comes from a boot that isn't trusted, so it mustn't control the console.
-  stage = printf.replace_control_chars(event.stage)
-  "line {event.line_number}: {stage} {event.register} {codec.hex(event.digest)}"
+  if_same = "the log is the reference with {names}, which the policy doesn't accept"
+  compare(log, expected, "with {names}, ", if_same)
 }
