@@ -145,16 +145,6 @@ pub fn set_name(name: SetName, updates: Updates, choice: Choice) -> SetName {
     == name.bytes + chosen_names(updates, choice).flat_map(chosen => ['+'] + chosen.bytes)
 
   var joined = name
-  for at, update in updates {
-    invariant joined.bytes
-      == name.bytes
-        + range_list(0, at)
-          .filter(done => is_chosen(choice, done))
-          .map(done => updates[done].name)
-          .flat_map(chosen => ['+'] + chosen.bytes)
-
-    if is_chosen(choice, at) { joined = "{joined}+{update.name}" }
-  }
-
+  for chosen in names(updates, choice) { joined.add("+{chosen}") }
   joined
 }
