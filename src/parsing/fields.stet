@@ -25,6 +25,7 @@ pub table Problem | message: Str {
 pub data InvalidLine { line_number: Int, problem: Problem }
 
 internal fn parse_register(word: [u8]) -> Register? {
+  // The specs write 15 in place of `Register`'s range, so that a slip in that would fail a proof.
   claim match word.parse_digits(10) {
     some(number) if number <= 15 => result is some(register) and register == number
     else => result is none

@@ -14,7 +14,10 @@ const lines_per_set = 1 + register_count
 
 pub data NoSets {}
 
-// The format, for the claims. Each set has seventeen rows, though the last may be cut short.
+// The format, for the claims. It writes 17 where the code has `lines_per_set`, so that a slip in
+// that constant would fail a proof, and not change both.
+
+// Each set has seventeen rows, though the last may be cut short.
 spec fn rows_of_set(rows: [Row], at: Int) -> [Row] {
   rows[(17 * at).clamp(0, rows.size)..(17 * at + 17).clamp(0, rows.size)]
 }

@@ -45,7 +45,8 @@ spec fn names_of(rows: [Row]) -> List<List<u8>> {
   if earlier.has(name_of(row)) { earlier } else { earlier + [name_of(row)] }
 }
 
-// Whether the row at this position is none of the five kinds of bad line.
+// Whether the row at this position is none of the five kinds of bad line. This writes 12 where the
+// code has `max_updates`, so that a slip in that constant would fail a proof, and not change both.
 spec fn is_good_row(rows: [Row], at: Int, trusted: [Event]) -> Bool {
   row = rows.get(at) else return false
   is_replacement(row)

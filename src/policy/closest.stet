@@ -63,5 +63,7 @@ pub fn combination(log: [Event], reference: [Event], updates: Updates) -> Choice
     }
   }
 
+  // Those that are left all agree with the log equally far. They're still in the order that
+  // `combinations` gave, so the first is the earliest, which wins a tie.
   agreeing[0]
 }

@@ -17,12 +17,19 @@ pub type RegisterSet { pub readonly name: SetName, pub readonly expected: Expect
   // No set accepts every boot.
   claim any value in @expected { value is not none }
 
+// The policy's parser and its spec both call this, so a slip here would be in both. These claims
+// say what a word is without relying on the library's classes of characters.
 pub fn is_word(text: Str) -> Bool {
+  // No name of visible ASCII is refused.
   claim if text.size > 0 and every byte in text.bytes { '!' <= byte <= '~' } { result }
+
+  // A name can't hold a space or a line break, so a printed `set NAME` reads back as two words.
   claim if result {
     text.size > 0 and every byte in text.bytes { byte > ' ' }
   }
 
+  // That claim is about bytes, and the code tests characters. In UTF-8, a byte up to a space is
+  // always a character by itself, so the test sees it.
   prove every at in 0..text.size {
     if text.bytes[at] <= ' ' { utf8_chars(text).has(text.bytes[at]) }
   } by {
@@ -69,7 +76,8 @@ pub spec fn matches(set: RegisterSet, registers: Registers) -> Bool {
   }
 }
 
-// The registers that don't have the set's value, in order.
+// The registers that don't have the set's value, in order. This writes SPEC.md's 16, so that a slip
+// in `register_count` would fail a proof.
 pub spec fn differing(set: RegisterSet, registers: Registers) -> List<Int> {
   range_list(0, 16)
     .filter(register => set.expected[register] is some(value) and registers[register] != value)

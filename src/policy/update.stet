@@ -29,18 +29,20 @@ pub spec fn are_rivals(first: Update, second: Update) -> Bool {
   any digest, _ in first.replacements { second.replacements.has(digest) }
 }
 
-// Whether the choice leaves out this update, or all of its rivals that come before the end.
-spec fn has_no_rival(updates: Updates, choice: Choice, at: Int, end: Int) -> Bool {
+// Whether the choice leaves out the update at `at`, or all of its rivals in the positions before
+// `end`.
+spec fn has_no_rival_before(updates: Updates, choice: Choice, at: Int, end: Int) -> Bool {
   update = updates.get(at) else return true
   every other in 0..min(end, updates.size) {
     if is_chosen(choice, other) and is_chosen(choice, at) { not are_rivals(updates[other], update) }
   }
 }
 
-// Whether this is a choice among these updates that holds no two rivals.
+// Whether this is a choice among these updates that holds no two rivals. Each update is compared
+// with just those before it, which covers every pair, and doesn't make an update its own rival.
 pub spec fn is_combination(updates: Updates, choice: Choice) -> Bool {
   choice < 1 << updates.size
-    and every at in 0..updates.size { has_no_rival(updates, choice, at, at) }
+    and every at in 0..updates.size { has_no_rival_before(updates, choice, at, end: at) }
 }
 
 pub spec fn is_rising(choices: [Choice]) -> Bool {
@@ -66,19 +68,22 @@ pub fn combinations(updates: Updates) -> List<Choice> {
     choices.push(choice)
   }
 
+  // Of all those choices, each pair of rivals removes the ones that hold both. Going by pairs means
+  // that two updates' digests are compared once, and not once for each choice.
   for second in 0..updates.size {
     invariant is_rising(choices) and choices.first() == no_update
     invariant every choice: Choice {
       choices.has(choice)
         == (choice < 1 << updates.size
-          and every done in 0..second { has_no_rival(updates, choice, done, done) })
+          and every done in 0..second { has_no_rival_before(updates, choice, done, end: done) })
     }
 
     spec before = choices
     for first in 0..second {
       invariant is_rising(choices) and choices.first() == no_update
       invariant every choice: Choice {
-        choices.has(choice) == (before.has(choice) and has_no_rival(updates, choice, second, first))
+        choices.has(choice)
+          == (before.has(choice) and has_no_rival_before(updates, choice, second, end: first))
       }
 
       if updates[first].replacements.any((digest, _) => updates[second].replacements.has(digest)) {
