@@ -2,7 +2,7 @@
 must wipe memory
 must not panic
 
-part terms, proofs/added_sets
+part terms
 
 import cli
 import io
@@ -16,8 +16,8 @@ import parsing/log_file
 import parsing/policy_file
 import parsing/register_list { RegisterList }
 import parsing/updates_file
-import policy/partial_replay { PartialReplay }
-import policy/update { Choice, Updates }
+import policy/update { Updates }
+import ./computed_policy { accepts_only, adds_only, checks_measured_registers, policy_for }
 import ./report
 
 // The claims on `release_secret` cover every read and write of the secret.
@@ -243,48 +243,6 @@ fn release_secret(options: ReleaseOptions) uses files.read, Stdout.write_unbuffe
       io.Error(error) => Failure.write_failed("couldn't write the secret: {error.unquoted()}")
     }
   }
-}
-
-fn policy_for(boot: [Event], updates: Updates, name: SetName, unchecked: Unchecked) -> Text {
-  claim accepts_only(result, name, boot, updates, unchecked)
-  claim adds_only(result, boot, updates, unchecked)
-  claim if any event in boot { not unchecked[event.register] } {
-    checks_measured_registers(result, boot)
-  }
-
-  choices = update.combinations(updates)
-  partial = PartialReplay.of(boot, updates, unchecked)
-  var text = ""
-  spec var sets = List<RegisterSet>()
-  for at, choice in choices {
-    // The text so far reads as one set for each combination that's done.
-    invariant sets.size == at and is_printed(text, sets)
-
-    // Each set accepts just its combination's boot, whatever the unchecked registers hold.
-    invariant every done, set in sets {
-      is_set_for(set, name, boot, updates, choices[done], unchecked)
-    }
-
-    // Each set checks every other register, and so any of them that the boot extends.
-    invariant every set in sets {
-      every register: Register { (set.expected[register] is none) == unchecked[register] }
-    }
-
-    trusted = partial.finish(updates, choice)
-    set = RegisterSet.for_boot(update.set_name(name, updates, choice), trusted, unchecked)
-    prove is_set_for(set, name, boot, updates, choice, unchecked)
-    text.add(policy_file.format(set))
-    spec sets = sets + [set]
-  }
-
-  proof accepts_its_boots(text, sets, name, boot, updates, choices, unchecked)
-  prove every other: List<RegisterSet> {
-    if policy_file.are_sets_of(text, other) { other == sets }
-  } by {
-    policy_file.has_one_reading(text, other, sets)
-  }
-
-  text
 }
 
 fn print_policy(log: Path, options: PolicyOptions) uses files.read, Stdout.write_unbuffered {

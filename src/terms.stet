@@ -24,13 +24,6 @@ spec fn replays_to(log: [Event], registers: Registers) -> Bool {
   every register: Register { registers[register][..] == replay.value_after(log, register) }
 }
 
-// Whether the log replays to these registers, whatever the unchecked ones hold.
-spec fn replays_to_checked(log: [Event], registers: Registers, unchecked: Unchecked) -> Bool {
-  every register: Register {
-    unchecked[register] or registers[register][..] == replay.value_after(log, register)
-  }
-}
-
 // Whether the log replays to every value that one of the sets gives.
 spec fn replays_to_a_set(log: [Event], sets: [RegisterSet]) -> Bool {
   any set in sets {
@@ -256,85 +249,6 @@ spec fn is_policy_for(text: [u8], boot: [Event], options: PolicyOptions) -> Bool
         has_read_updates(file.path(), boot, updates)
           and accepts_only(text, options.name, boot, updates, unchecked)
           and adds_only(text, boot, updates, unchecked)
-      }
-    }
-  }
-}
-
-// Whether the set has the choice's name, and matches just the registers whose checked ones are the
-// boot's under that choice.
-spec fn is_set_for(
-  set: RegisterSet,
-  name: SetName,
-  boot: [Event],
-  updates: Updates,
-  choice: Choice,
-  unchecked: Unchecked,
-) -> Bool {
-  set.name.bytes
-      == name.bytes + update.chosen_names(updates, choice).flat_map(chosen => ['+'] + chosen.bytes)
-    and every registers: Registers {
-      policy.matches(set, registers)
-        == replays_to_checked(update.updated(boot, updates, choice), registers, unchecked)
-    }
-}
-
-// Whether the text reads as one set for each combination, in order.
-spec fn accepts_only(
-  text: [u8],
-  name: SetName,
-  boot: [Event],
-  updates: Updates,
-  unchecked: Unchecked,
-) -> Bool {
-  policy_file.is_policy(text) and every sets: List<RegisterSet> {
-    if policy_file.are_sets_of(text, sets) {
-      any choices: List<Choice> {
-        update.are_combinations(updates, choices)
-          and sets.size == choices.size
-          and every at, set in sets { is_set_for(set, name, boot, updates, choices[at], unchecked) }
-      }
-    }
-  }
-}
-
-// Whether each of the text's sets checks a register that the boot extends.
-spec fn checks_measured_registers(text: [u8], boot: [Event]) -> Bool {
-  every sets: List<RegisterSet> {
-    if policy_file.are_sets_of(text, sets) {
-      every set in sets {
-        any event in boot { set.expected[event.register] is not none }
-      }
-    }
-  }
-}
-
-// Whether these are the boot's registers under some combination, apart from the unchecked ones.
-spec fn is_updated_boot(
-  registers: Registers,
-  boot: [Event],
-  updates: Updates,
-  unchecked: Unchecked,
-) -> Bool {
-  any choice: Choice {
-    update.is_combination(updates, choice)
-      and replays_to_checked(update.updated(boot, updates, choice), registers, unchecked)
-  }
-}
-
-// Whether any policy is still one once the text is appended, and then accepts just the registers
-// that it did before, and this boot's under each combination, whatever the unchecked ones hold.
-spec fn adds_only(text: [u8], boot: [Event], updates: Updates, unchecked: Unchecked) -> Bool {
-  every earlier: List<u8>, before: List<RegisterSet> {
-    if policy_file.is_policy(earlier) and policy_file.are_sets_of(earlier, before) {
-      policy_file.is_policy(earlier + text) and every after: List<RegisterSet> {
-        if policy_file.are_sets_of(earlier + text, after) {
-          every registers: Registers {
-            (any set in after { policy.matches(set, registers) })
-              == (is_updated_boot(registers, boot, updates, unchecked)
-                or any set in before { policy.matches(set, registers) })
-          }
-        }
       }
     }
   }

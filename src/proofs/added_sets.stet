@@ -1,5 +1,5 @@
 // Why the computed sets accept just their boots, and add just those to a policy.
-part of main
+part of computed_policy
 
 spec fn is_printed(text: [u8], sets: [RegisterSet]) -> Bool {
   if sets.size == 0 { return text.size == 0 }
