@@ -17,7 +17,9 @@ import parsing/policy_file
 import parsing/register_list { RegisterList }
 import parsing/updates_file
 import policy/update { Updates }
-import ./computed_policy { accepts_only, adds_only, checks_measured_registers, policy_for }
+import ./computed_policy {
+  AllowedBoots, accepts_only, adds_only, checks_measured_registers, policy_for,
+}
 import ./report
 
 // The claims on `release_secret` cover every read and write of the secret.
@@ -308,7 +310,8 @@ fn print_policy(log: Path, options: PolicyOptions) uses files.read, Stdout.write
     none => []
   }
 
-  io.write_stdout(policy_for(events, updates, options.name, unchecked)) catch e {
+  allowed = AllowedBoots { trusted_log: events, updates, unchecked }
+  io.write_stdout(policy_for(options.name, allowed)) catch e {
     fail Failure.write_failed("couldn't write the policy: {e.unquoted()}")
   }
 }

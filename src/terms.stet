@@ -241,15 +241,14 @@ spec fn are_as_listed(unchecked: Unchecked, options: PolicyOptions) -> Bool {
 // Whether the text is a policy for the boot under the named file's updates, or else under none,
 // which checks every register that isn't listed.
 spec fn is_policy_for(text: [u8], boot: [Event], options: PolicyOptions) -> Bool {
-  any unchecked: Unchecked {
-    are_as_listed(unchecked, options) and match options.updates {
-      none => accepts_only(text, options.name, boot, [], unchecked)
-        and adds_only(text, boot, [], unchecked)
-      some(file) => any read_updates(_, _, _) returned updates {
-        has_read_updates(file.path(), boot, updates)
-          and accepts_only(text, options.name, boot, updates, unchecked)
-          and adds_only(text, boot, updates, unchecked)
+  any allowed: AllowedBoots {
+    allowed.trusted_log == boot
+      and are_as_listed(allowed.unchecked, options)
+      and accepts_only(text, options.name, allowed)
+      and adds_only(text, allowed)
+      and match options.updates {
+        none => allowed.updates.size == 0
+        some(file) => has_read_updates(file.path(), boot, allowed.updates)
       }
-    }
   }
 }
