@@ -43,12 +43,12 @@ data ReleaseOptions {
 data PolicyOptions {
   name: SetName = "trusted",  // what reports call the set
   updates: cli.File?,         // updates to the log, with a set for each combination of them
-  unchecked: RegisterList?,   // registers to leave unchecked in every set, such as 7,1,12
+  any_list: RegisterList?,    // registers to leave unchecked in every set, such as 7,1,12
 }
 
 Command is cli.Cli
 ReleaseOptions is cli.Cli
-PolicyOptions is cli.Cli { name as "--name NAME", unchecked as "--any LIST" }
+PolicyOptions is cli.Cli { name as "--name NAME", any_list as "--any LIST" }
 
 // The ways that a run can fail. Each one holds the message for the user.
 type Failure = refused(List<Text>) | bad_input(Text) | write_failed(Text)
@@ -118,14 +118,16 @@ fn read_policy(path: Path, secret: Path) -> List<RegisterSet> {
   }
 }
 
-fn read_updates(path: Path, trusted: [Event], secret: Path?) -> Updates {
-  claim if succeeds { has_read_updates(path, trusted, result) }
+fn read_updates(path: Path, trusted_log: [Event], secret: Path?) -> Updates {
+  claim if succeeds { has_read_updates(path, trusted_log, result) }
   claim if fails failure {
-    failure is :bad_input(message) and is_updates_error(path, trusted, secret, message)
+    failure is :bad_input(message) and is_updates_error(path, trusted_log, secret, message)
   }
 
   text = read_file(path, secret)
-  updates_file.parse(text, trusted) catch InvalidLine(invalid) { fail invalid_line(path, invalid) }
+  updates_file.parse(text, trusted_log) catch InvalidLine(invalid) {
+    fail invalid_line(path, invalid)
+  }
 }
 
 fn load_secret(path: Path) -> release.Secret {
@@ -247,14 +249,14 @@ fn release_secret(options: ReleaseOptions) uses files.read, Stdout.write_unbuffe
   }
 }
 
-fn print_policy(log: Path, options: PolicyOptions) uses files.read, Stdout.write_unbuffered {
+fn print_policy(log_path: Path, options: PolicyOptions) uses files.read, Stdout.write_unbuffered {
   // It prints a policy for the log's boot under the named updates, once, and nothing else.
   claim before io.write_stdout(text) {
-    any read_log(_, _) returned events {
-      has_read_log(log, events)
-        and events.size > 0
-        and is_policy_for(text, events, options)
-        and checks_measured_registers(text, events)
+    any read_log(_, _) returned trusted_log {
+      has_read_log(log_path, trusted_log)
+        and trusted_log.size > 0
+        and is_policy_for(text, trusted_log, options)
+        and checks_measured_registers(text, trusted_log)
     }
   }
 
@@ -267,10 +269,10 @@ fn print_policy(log: Path, options: PolicyOptions) uses files.read, Stdout.write
   claim if fails failure {
     match failure {
       :refused(_) => false
-      :bad_input(message) => is_log_error(log, none, message)
-        or has_read_log(log, [])
-        or has_bad_list(log, options, message)
-        or has_bad_updates(log, options, message)
+      :bad_input(message) => is_log_error(log_path, none, message)
+        or has_read_log(log_path, [])
+        or has_bad_list(log_path, options, message)
+        or has_bad_updates(log_path, options, message)
       :write_failed(_) => io.write_stdout failed _
     }
   }
@@ -278,7 +280,7 @@ fn print_policy(log: Path, options: PolicyOptions) uses files.read, Stdout.write
   // It reads only the log and then any updates, and each only once.
   claim before read_file(path, _) {
     match read_file.calls.size {
-      0 => path == log
+      0 => path == log_path
       1 => options.updates is some(file) and path == file.path()
       else => false
     }
@@ -286,19 +288,19 @@ fn print_policy(log: Path, options: PolicyOptions) uses files.read, Stdout.write
 
   claim never uses files except [read_file]
 
-  events = read_log(log, secret: none)
-  if events.is_empty() {
+  trusted_log = read_log(log_path, secret: none)
+  if trusted_log.is_empty() {
     fail Failure.bad_input(
-      "{log.display()}: no events, so its policy would accept an unmeasured boot"
+      "{log_path.display()}: no events, so its policy would accept an unmeasured boot"
     )
   }
 
-  unchecked = match options.unchecked {
+  unchecked = match options.any_list {
     some(list) => register_list.unchecked(list)
     none => policy.all_checked
   }
 
-  if events.all(event => unchecked[event.register]) {
+  if trusted_log.all(event => unchecked[event.register]) {
     fail Failure.bad_input(
       "--any can't list every register that the log extends, "
         + "since its sets would accept an unmeasured boot"
@@ -306,11 +308,11 @@ fn print_policy(log: Path, options: PolicyOptions) uses files.read, Stdout.write
   }
 
   updates: Updates = match options.updates {
-    some(file) => read_updates(file.path(), events, secret: none)
+    some(file) => read_updates(file.path(), trusted_log, secret: none)
     none => []
   }
 
-  allowed = AllowedBoots { trusted_log: events, updates, unchecked }
+  allowed = AllowedBoots { trusted_log, updates, unchecked }
   io.write_stdout(policy_for(options.name, allowed)) catch e {
     fail Failure.write_failed("couldn't write the policy: {e.unquoted()}")
   }

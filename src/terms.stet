@@ -14,9 +14,9 @@ spec fn has_read_policy(path: Path, sets: [RegisterSet]) -> Bool {
 }
 
 // Whether the file has been read, and has just these updates to the trusted log.
-spec fn has_read_updates(path: Path, trusted: [Event], updates: Updates) -> Bool {
+spec fn has_read_updates(path: Path, trusted_log: [Event], updates: Updates) -> Bool {
   any read_file(_, _) returned text {
-    has_read(path, text) and updates_file.are_updates_of(text, trusted, updates)
+    has_read(path, text) and updates_file.are_updates_of(text, trusted_log, updates)
   }
 }
 
@@ -110,34 +110,36 @@ spec fn is_policy_error(path: Path, secret: Path, message: Str) -> Bool {
 }
 
 // Whether the updates couldn't be read, or the message gives the number of their first bad line.
-spec fn is_updates_error(path: Path, trusted: [Event], secret: Path?, message: Str) -> Bool {
+spec fn is_updates_error(path: Path, trusted_log: [Event], secret: Path?, message: Str) -> Bool {
   is_read_error(path, secret, message) or any updates_file.parse(text, _) failed invalid {
     has_read(path, text)
-      and updates_file.is_first_bad_line(text, trusted, invalid.line_number)
+      and updates_file.is_first_bad_line(text, trusted_log, invalid.line_number)
       and names_line(message, path, invalid)
   }
 }
 
-spec fn lists_all_measured(options: PolicyOptions, boot: [Event]) -> Bool {
-  options.unchecked is some(list)
-    and every event in boot { register_list.lists(list, event.register) }
+spec fn lists_all_measured(options: PolicyOptions, trusted_log: [Event]) -> Bool {
+  options.any_list is some(list)
+    and every event in trusted_log { register_list.lists(list, event.register) }
 }
 
 // Whether the log is valid and has an event, `--any` lists every register that it extends, and the
 // message names that option.
-spec fn has_bad_list(log: Path, options: PolicyOptions, message: Str) -> Bool {
-  message.starts_with("--any ") and any read_log(_, _) returned events {
-    has_read_log(log, events) and events.size > 0 and lists_all_measured(options, events)
+spec fn has_bad_list(log_path: Path, options: PolicyOptions, message: Str) -> Bool {
+  message.starts_with("--any ") and any read_log(_, _) returned trusted_log {
+    has_read_log(log_path, trusted_log)
+      and trusted_log.size > 0
+      and lists_all_measured(options, trusted_log)
   }
 }
 
 // Whether the log and `--any` are fine, and something is really wrong with the updates.
-spec fn has_bad_updates(log: Path, options: PolicyOptions, message: Str) -> Bool {
-  options.updates is some(file) and any read_log(_, _) returned events {
-    has_read_log(log, events)
-      and events.size > 0
-      and not lists_all_measured(options, events)
-      and is_updates_error(file.path(), events, none, message)
+spec fn has_bad_updates(log_path: Path, options: PolicyOptions, message: Str) -> Bool {
+  options.updates is some(file) and any read_log(_, _) returned trusted_log {
+    has_read_log(log_path, trusted_log)
+      and trusted_log.size > 0
+      and not lists_all_measured(options, trusted_log)
+      and is_updates_error(file.path(), trusted_log, none, message)
   }
 }
 
@@ -176,8 +178,8 @@ spec fn compares_with_reference(lines: [Text], log: [Event], options: ReleaseOpt
   path = options.reference.path()
   (any read_log(_, _) returned reference {
     has_read_log(path, reference) and any report.departure(_, _) returned usual {
-      any explain_updates(booted, trusted, given) returned added {
-        identical((booted, trusted, given), (log, reference, options))
+      any explain_updates(booted, known, given) returned added {
+        identical((booted, known, given), (log, reference, options))
           and report.shows_departure(usual, log, reference)
           and lines == usual + added
       }
@@ -234,21 +236,21 @@ spec fn words_release_error(failure: Failure) -> Bool {
 // Whether just the registers that `--any` lists are unchecked. Without it, none is.
 spec fn are_as_listed(unchecked: Unchecked, options: PolicyOptions) -> Bool {
   every register: Register {
-    unchecked[register] == (options.unchecked is some(list) and register_list.lists(list, register))
+    unchecked[register] == (options.any_list is some(list) and register_list.lists(list, register))
   }
 }
 
-// Whether the text is a policy for the boot under the named file's updates, or else under none,
-// which checks every register that isn't listed.
-spec fn is_policy_for(text: [u8], boot: [Event], options: PolicyOptions) -> Bool {
+// Whether the text is a policy for the trusted log under the named file's updates, or else under
+// none, which checks every register that isn't listed.
+spec fn is_policy_for(text: [u8], trusted_log: [Event], options: PolicyOptions) -> Bool {
   any allowed: AllowedBoots {
-    allowed.trusted_log == boot
+    allowed.trusted_log == trusted_log
       and are_as_listed(allowed.unchecked, options)
       and accepts_only(text, options.name, allowed)
       and adds_only(text, allowed)
       and match options.updates {
         none => allowed.updates.size == 0
-        some(file) => has_read_updates(file.path(), boot, allowed.updates)
+        some(file) => has_read_updates(file.path(), trusted_log, allowed.updates)
       }
   }
 }

@@ -47,10 +47,10 @@ spec fn names_of(rows: [Row]) -> List<List<u8>> {
 
 // Whether the row at this position is none of the five kinds of bad line. This writes 12 where the
 // code has `max_updates`, so that a slip in that constant would fail a proof, and not change both.
-spec fn is_good_row(rows: [Row], at: Int, trusted: [Event]) -> Bool {
+spec fn is_good_row(rows: [Row], at: Int, trusted_log: [Event]) -> Bool {
   row = rows.get(at) else return false
   is_replacement(row)
-    and (any event in trusted { event.digest[..] == old_of(row) })
+    and (any event in trusted_log { event.digest[..] == old_of(row) })
     and new_of(row) != old_of(row)
     and (every earlier in rows[..at] {
       name_of(earlier) != name_of(row) or old_of(earlier) != old_of(row)
@@ -75,17 +75,17 @@ spec fn groups(rows: [Row], updates: Updates) -> Bool {
 }
 
 // Whether the text has no bad line, and these are its updates.
-pub spec fn are_updates_of(text: [u8], trusted: [Event], updates: Updates) -> Bool {
+pub spec fn are_updates_of(text: [u8], trusted_log: [Event], updates: Updates) -> Bool {
   rows = rows_of(text.line_list())
-  (every at in 0..rows.size { is_good_row(rows, at, trusted) }) and groups(rows, updates)
+  (every at in 0..rows.size { is_good_row(rows, at, trusted_log) }) and groups(rows, updates)
 }
 
-pub spec fn is_first_bad_line(text: [u8], trusted: [Event], line_number: Int) -> Bool {
+pub spec fn is_first_bad_line(text: [u8], trusted_log: [Event], line_number: Int) -> Bool {
   rows = rows_of(text.line_list())
   any bad in 0..rows.size {
     is_line_of_row(text, line_number, bad)
-      and not is_good_row(rows, bad, trusted)
-      and every at in 0..bad { is_good_row(rows, at, trusted) }
+      and not is_good_row(rows, bad, trusted_log)
+      and every at in 0..bad { is_good_row(rows, at, trusted_log) }
   }
 }
 
@@ -128,29 +128,32 @@ fn add(edit updates: Updates, replacement: Replacement) -> Problem? {
   none
 }
 
-pub fn parse(text: [u8], trusted: [Event]) -> Updates fails InvalidLine {
-  claim if succeeds { are_updates_of(text, trusted, result) }
-  claim if fails InvalidLine(invalid) { is_first_bad_line(text, trusted, invalid.line_number) }
+pub fn parse(text: [u8], trusted_log: [Event]) -> Updates fails InvalidLine {
+  claim if succeeds { are_updates_of(text, trusted_log, result) }
+  claim if fails InvalidLine(invalid) { is_first_bad_line(text, trusted_log, invalid.line_number) }
 
-  measured = Set.of(trusted.map(event => event.digest))
+  measured = Set.of(trusted_log.map(event => event.digest))
   var updates: Updates = []
   spec rows = rows_of(text.line_list())
   for at, line in significant_lines(text) {
-    invariant every done in 0..at { is_good_row(rows, done, trusted) }
+    invariant every done in 0..at { is_good_row(rows, done, trusted_log) }
     invariant groups(rows[..at], updates)
 
     prove line.words == rows[at]
-    prove if not is_good_row(rows, at, trusted) { is_first_bad_line(text, trusted, line.number) }
+    prove if not is_good_row(rows, at, trusted_log) {
+      is_first_bad_line(text, trusted_log, line.number)
+    }
+
     replacement = parse_line(line)
     prove measured.has(replacement.from)
-      == any event in trusted { event.digest[..] == old_of(rows[at]) }
+      == any event in trusted_log { event.digest[..] == old_of(rows[at]) }
     if not measured.has(replacement.from) { fail line.invalid(:unknown_digest) }
     if replacement.to == replacement.from { fail line.invalid(:same_digest) }
 
     spec before = updates
     proof room_is_as_rows_say(rows[..at], before, rows[at], replacement)
     prove rows[..at] + [rows[at]] == rows[..at + 1]
-    prove has_room(before, replacement) == is_good_row(rows, at, trusted)
+    prove has_room(before, replacement) == is_good_row(rows, at, trusted_log)
     if add(edit updates, replacement) is some(problem) { fail line.invalid(problem) }
     proof groups_one_more(rows[..at], before, rows[at], replacement, updates)
   }

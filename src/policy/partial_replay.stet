@@ -30,24 +30,28 @@ pub spec fn value_under(
 // Whether finishing the replay under any choice gives the checked registers of the updated log.
 pub spec fn is_replay_of(
   partial: PartialReplay,
-  log: [Event],
+  trusted_log: [Event],
   updates: Updates,
   unchecked: Unchecked,
 ) -> Bool {
   every choice: Choice, register: Register {
     unchecked[register]
       or value_under(partial.registers[register], partial.rest, updates, choice, register)
-        == value_after(updated(log, updates, choice), register)
+        == value_after(updated(trusted_log, updates, choice), register)
   }
 }
 
-pub fn PartialReplay.of(log: [Event], updates: Updates, unchecked: Unchecked) -> PartialReplay {
-  claim is_replay_of(result, log, updates, unchecked)
+pub fn PartialReplay.of(
+  trusted_log: [Event],
+  updates: Updates,
+  unchecked: Unchecked,
+) -> PartialReplay {
+  claim is_replay_of(result, trusted_log, updates, unchecked)
 
   var partial = PartialReplay { registers: [[0; 32]; register_count], rest: [] }
   var varies = [false; register_count]
-  for at, event in log {
-    invariant is_replay_of(partial, log[..at], updates, unchecked)
+  for at, event in trusted_log {
+    invariant is_replay_of(partial, trusted_log[..at], updates, unchecked)
     invariant every left in partial.rest { varies[left.register] }
 
     register = event.register

@@ -48,22 +48,18 @@ pub fn RegisterSet.of(name: SetName, expected: Expected) -> RegisterSet? {
   if expected.all(value => value is none) { none } else { RegisterSet { name, expected } }
 }
 
-// The set for a trusted boot.
-pub fn RegisterSet.for_boot(
-  name: SetName,
-  trusted: Registers,
-  unchecked: Unchecked,
-) -> RegisterSet {
+// The set for a boot whose registers have these values.
+pub fn RegisterSet.for_boot(name: SetName, values: Registers, unchecked: Unchecked) -> RegisterSet {
   claim result.name == name
   claim every register: Register { (result.expected[register] is none) == unchecked[register] }
   claim every registers: Registers {
     matches(result, registers) == every register: Register {
-      unchecked[register] or registers[register] == trusted[register]
+      unchecked[register] or registers[register] == values[register]
     }
   }
 
   var expected: Expected = [none; register_count]
-  for register, value in trusted {
+  for register, value in values {
     if not unchecked[register] { expected[register] = value }
   }
 

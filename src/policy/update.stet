@@ -117,16 +117,16 @@ pub fn digest_under(updates: Updates, choice: Choice, digest: Digest) -> Digest 
   digest
 }
 
-pub spec fn updated(log: [Event], updates: Updates, choice: Choice) -> List<Event> {
-  claim if choice == no_update { result == log }
+pub spec fn updated(trusted_log: [Event], updates: Updates, choice: Choice) -> List<Event> {
+  claim if choice == no_update { result == trusted_log }
 
-  log.map(event => Event { ..event, digest: digest_under(updates, choice, event.digest) })
+  trusted_log.map(event => Event { ..event, digest: digest_under(updates, choice, event.digest) })
 }
 
-pub fn apply(log: [Event], updates: Updates, choice: Choice) -> List<Event> {
-  claim result == updated(log, updates, choice)
+pub fn apply(trusted_log: [Event], updates: Updates, choice: Choice) -> List<Event> {
+  claim result == updated(trusted_log, updates, choice)
 
-  log.map(event => Event { ..event, digest: digest_under(updates, choice, event.digest) })
+  trusted_log.map(event => Event { ..event, digest: digest_under(updates, choice, event.digest) })
 }
 
 pub spec fn chosen_names(updates: Updates, choice: Choice) -> List<Text> {
