@@ -3,7 +3,7 @@ stet 55 sha384:26ddffcae810c9e652173bd82c143449b901fbec22662ef3d37be99e9c436ea6b
 // All that this program may access. If its code needs more, stet check says what to add.
 limits src/main.stet
   may read args, /dev/stdout, /dev/stderr
-  only src/main, src/release/ may use ports
+  only src/main, src/commands/, src/release/ may use ports
 
 // The layers. A restricted one is granted nothing, so it only computes on what it's given.
 folder src/replay restricted

@@ -11,12 +11,13 @@ import printf
 import release { has_read, has_read_failed }
 import replay { Event, Register, Registers }
 import system
-import parsing/fields { InvalidLine }
-import parsing/log_file
-import parsing/policy_file
 import parsing/register_list { RegisterList }
-import parsing/updates_file
 import policy/update { Updates }
+import ./commands/failure { Failure }
+import ./commands/inputs {
+  gives_only_reason, has_compared, has_read_log, has_read_policy, has_read_updates, is_log_error,
+  is_policy_error, is_updates_error, read_log, read_policy, read_updates, secret_error,
+}
 import ./computed_policy {
   AllowedBoots, accepts_only, adds_only, checks_measured_registers, policy_for,
 }
@@ -49,86 +50,6 @@ data PolicyOptions {
 Command is cli.Cli
 ReleaseOptions is cli.Cli
 PolicyOptions is cli.Cli { name as "--name NAME", any_list as "--any LIST" }
-
-// The ways that a run can fail. Each one holds the message for the user.
-type Failure = refused(List<Text>) | bad_input(Text) | write_failed(Text)
-
-fn invalid_line(path: Path, invalid: InvalidLine) -> Failure {
-  :bad_input("{path.display()}: line {invalid.line_number}: {invalid.problem.message}")
-}
-
-// This names the option and not the file, since by a slip its value may be the secret itself.
-fn secret_error(reason: system.FsError) -> Failure {
-  :bad_input(io.Error { path: "--secret", reason }.unquoted())
-}
-
-// Reports quote the inputs, so none may be the secret's file, by a slip or through a link. This
-// compares the open file, since its name could be swapped between a check and a read.
-fn read_file(path: Path, secret: Path?) -> List<u8> {
-  claim if succeeds { has_read(path, result) }
-  claim if fails failure {
-    failure is :bad_input(message) and is_read_error(path, secret, message)
-  }
-
-  claim before io.open(opened) { opened == path and io.open never called }
-  claim io.File.read_all.calls.size <= 1
-  claim before io.File.read_all(_, max_bytes) { max_bytes == system.no_limit }
-  claim never uses files except [io.open, io.stat, io.File.stat, io.File.read_all]
-
-  {
-    file = io.open(path)
-    if secret is some(secret_path) and is_secret_file(file, secret_path) {
-      fail Failure.bad_input("{path.display()}: this is the secret's file")
-    }
-
-    file.read_all()
-  } catch io.Error(error) {
-    fail Failure.bad_input(error.unquoted())
-  }
-}
-
-fn is_secret_file(file: io.File, secret: Path) -> Bool {
-  opened = file.stat()
-  found = io.stat(secret) catch error { fail secret_error(error.reason) }
-  found is some(stored) and stored.is_same_file(opened)
-}
-
-fn read_log(path: Path, secret: Path?) -> List<Event> {
-  claim if succeeds { has_read_log(path, result) }
-  claim if fails failure {
-    failure is :bad_input(message) and is_log_error(path, secret, message)
-  }
-
-  text = read_file(path, secret)
-  log_file.parse(text) catch InvalidLine(invalid) { fail invalid_line(path, invalid) }
-}
-
-fn read_policy(path: Path, secret: Path) -> List<RegisterSet> {
-  claim if succeeds { has_read_policy(path, result) }
-  claim if fails failure {
-    failure is :bad_input(message) and is_policy_error(path, secret, message)
-  }
-
-  text = read_file(path, secret)
-  policy_file.parse(text) catch e {
-    fail match e {
-      InvalidLine(invalid) => invalid_line(path, invalid)
-      policy_file.NoSets(_) => Failure.bad_input("{path.display()}: no policy sets")
-    }
-  }
-}
-
-fn read_updates(path: Path, trusted_log: [Event], secret: Path?) -> Updates {
-  claim if succeeds { has_read_updates(path, trusted_log, result) }
-  claim if fails failure {
-    failure is :bad_input(message) and is_updates_error(path, trusted_log, secret, message)
-  }
-
-  text = read_file(path, secret)
-  updates_file.parse(text, trusted_log) catch InvalidLine(invalid) {
-    fail invalid_line(path, invalid)
-  }
-}
 
 fn load_secret(path: Path) -> release.Secret {
   release.load(path) catch e {
@@ -193,8 +114,8 @@ fn release_secret(options: ReleaseOptions) uses files.read, Stdout.write_unbuffe
 
   // Each input is read once, since a pipe is empty the second time. The reference and the updates
   // can't stop a boot that matches, since they aren't read then.
-  claim before read_file(path, _) {
-    match read_file.calls.size {
+  claim before inputs.read_file(path, _) {
+    match inputs.read_file.calls.size {
       0 => path == options.log.path()
       1 => path == options.policy.path()
       2 => path == options.reference.path() and policy.approve returned none
@@ -213,7 +134,7 @@ fn release_secret(options: ReleaseOptions) uses files.read, Stdout.write_unbuffe
   // The failure doesn't depend on the secret, whose file is read only by `load`.
   claim if fails failure { release.load never called or words_release_error(failure) }
 
-  claim never uses files except [read_file, release.load, release.deliver]
+  claim never uses files except [inputs.read_file, release.load, release.deliver]
 
   // Until the boot has matched, only open files that were found not to be the secret's are read.
   claim before io.File.read_all(file) {
@@ -278,15 +199,15 @@ fn print_policy(log_path: Path, options: PolicyOptions) uses files.read, Stdout.
   }
 
   // It reads only the log and then any updates, and each only once.
-  claim before read_file(path, _) {
-    match read_file.calls.size {
+  claim before inputs.read_file(path, _) {
+    match inputs.read_file.calls.size {
       0 => path == log_path
       1 => options.updates is some(file) and path == file.path()
       else => false
     }
   }
 
-  claim never uses files except [read_file]
+  claim never uses files except [inputs.read_file]
 
   trusted_log = read_log(log_path, secret: none)
   if trusted_log.is_empty() {

@@ -1,25 +1,6 @@
 // The terms in which main's claims are stated. Each leads back to the bytes that a file held.
 part of main
 
-// Whether the file has been read, and is a log of just these events.
-spec fn has_read_log(path: Path, events: [Event]) -> Bool {
-  any read_file(_, _) returned text { has_read(path, text) and log_file.is_log_of(text, events) }
-}
-
-// Whether the file has been read, and is a policy of just these sets.
-spec fn has_read_policy(path: Path, sets: [RegisterSet]) -> Bool {
-  any read_file(_, _) returned text {
-    has_read(path, text) and policy_file.is_policy(text) and policy_file.are_sets_of(text, sets)
-  }
-}
-
-// Whether the file has been read, and has just these updates to the trusted log.
-spec fn has_read_updates(path: Path, trusted_log: [Event], updates: Updates) -> Bool {
-  any read_file(_, _) returned text {
-    has_read(path, text) and updates_file.are_updates_of(text, trusted_log, updates)
-  }
-}
-
 spec fn replays_to(log: [Event], registers: Registers) -> Bool {
   every register: Register { registers[register][..] == replay.value_after(log, register) }
 }
@@ -41,80 +22,6 @@ spec fn has_read_boot(options: ReleaseOptions, is_match: Bool) -> Bool {
         and has_read_policy(options.policy.path(), sets)
         and replays_to_a_set(log, sets) == is_match
     }
-  }
-}
-
-// Whether this open file was found to be the secret's, or not to be. Its name can't show that,
-// since a name may lead somewhere else by the time that it's opened.
-spec fn has_compared(file: io.File, secret: Path, is_secret: Bool) -> Bool {
-  any io.File.stat(source) returned opened {
-    identical(source, file) and any io.stat(path) returned found {
-      path == secret and (found is some(stored) and stored.is_same_file(opened)) == is_secret
-    }
-  }
-}
-
-// Whether the message has just the option's name and the system's reason. It can't depend on what
-// was given as `--secret`, which may be the secret itself.
-spec fn gives_only_reason(message: Str, reason: system.FsError) -> Bool {
-  message == io.Error { path: "--secret", reason }.unquoted()
-}
-
-// Whether the input was found to be the secret's file, or the system couldn't tell, and the message
-// says which.
-spec fn may_be_secret(input: Path, secret: Path, message: Str) -> Bool {
-  any io.open(opened) returned file {
-    is_secret = has_compared(file, secret, is_secret: true)
-      and message == "{input.display()}: this is the secret's file"
-    is_unknown = (any io.stat(path) failed error {
-      path == secret and gives_only_reason(message, error.reason)
-    })
-      or any io.File.stat(source) failed error {
-        identical(source, file) and message == error.unquoted()
-      }
-
-    opened == input and (is_secret or is_unknown)
-  }
-}
-
-// Whether the system couldn't read the file, or it may be the secret's, and the message says why.
-spec fn is_read_error(path: Path, secret: Path?, message: Str) -> Bool {
-  (any io.open(_) failed error { has_read_failed(path, error) and message == error.unquoted() })
-    or (any io.File.read_all(_) failed error {
-      has_read_failed(path, error) and message == error.unquoted()
-    })
-    or (secret is some(secret_path) and may_be_secret(path, secret_path, message))
-}
-
-spec fn names_line(message: Str, path: Path, invalid: InvalidLine) -> Bool {
-  message == "{path.display()}: line {invalid.line_number}: {invalid.problem.message}"
-}
-
-// Whether the log couldn't be read, or the message gives the number of its first bad line.
-spec fn is_log_error(path: Path, secret: Path?, message: Str) -> Bool {
-  is_read_error(path, secret, message) or any log_file.parse(text) failed invalid {
-    has_read(path, text)
-      and log_file.is_first_bad_line(text, invalid.line_number)
-      and names_line(message, path, invalid)
-  }
-}
-
-// Whether the policy couldn't be read, or isn't valid and the message quotes none of it.
-spec fn is_policy_error(path: Path, secret: Path, message: Str) -> Bool {
-  is_read_error(path, secret, message) or any read_file(_, _) returned text {
-    has_read(path, text)
-      and not policy_file.is_policy(text)
-      and (message == "{path.display()}: no policy sets"
-        or any invalid: InvalidLine { names_line(message, path, invalid) })
-  }
-}
-
-// Whether the updates couldn't be read, or the message gives the number of their first bad line.
-spec fn is_updates_error(path: Path, trusted_log: [Event], secret: Path?, message: Str) -> Bool {
-  is_read_error(path, secret, message) or any updates_file.parse(text, _) failed invalid {
-    has_read(path, text)
-      and updates_file.is_first_bad_line(text, trusted_log, invalid.line_number)
-      and names_line(message, path, invalid)
   }
 }
 
