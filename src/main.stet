@@ -11,16 +11,12 @@ import printf
 import release { has_read, has_read_failed }
 import replay { Event, Register, Registers }
 import system
-import parsing/register_list { RegisterList }
-import policy/update { Updates }
 import ./commands/failure { Failure }
 import ./commands/inputs {
   gives_only_reason, has_compared, has_read_log, has_read_policy, has_read_updates, is_log_error,
   is_policy_error, is_updates_error, read_log, read_policy, read_updates, secret_error,
 }
-import ./computed_policy {
-  AllowedBoots, accepts_only, adds_only, checks_measured_registers, policy_for,
-}
+import ./commands/policy_command { PolicyOptions, print_policy }
 import ./report
 
 // The claims on `release_secret` cover every read and write of the secret.
@@ -41,15 +37,8 @@ data ReleaseOptions {
   updates: cli.File?,   // updates to the reference, which are read only to explain a refusal
 }
 
-data PolicyOptions {
-  name: SetName = "trusted",  // what reports call the set
-  updates: cli.File?,         // updates to the log, with a set for each combination of them
-  any_list: RegisterList?,    // registers to leave unchecked in every set, such as 7,1,12
-}
-
 Command is cli.Cli
 ReleaseOptions is cli.Cli
-PolicyOptions is cli.Cli { name as "--name NAME", any_list as "--any LIST" }
 
 fn load_secret(path: Path) -> release.Secret {
   release.load(path) catch e {
@@ -167,75 +156,6 @@ fn release_secret(options: ReleaseOptions) uses files.read, Stdout.write_unbuffe
       )
       io.Error(error) => Failure.write_failed("couldn't write the secret: {error.unquoted()}")
     }
-  }
-}
-
-fn print_policy(log_path: Path, options: PolicyOptions) uses files.read, Stdout.write_unbuffered {
-  // It prints a policy for the log's boot under the named updates, once, and nothing else.
-  claim before io.write_stdout(text) {
-    any read_log(_, _) returned trusted_log {
-      has_read_log(log_path, trusted_log)
-        and trusted_log.size > 0
-        and is_policy_for(text, trusted_log, options)
-        and checks_measured_registers(text, trusted_log)
-    }
-  }
-
-  claim io.write_stdout.calls.size <= 1
-  claim if succeeds { io.write_stdout returned _ }
-  claim never uses Stdout except [io.write_stdout]
-
-  // Any valid log that has an event gets a policy, unless `--any`, the updates or the output are at
-  // fault.
-  claim if fails failure {
-    match failure {
-      :refused(_) => false
-      :bad_input(message) => is_log_error(log_path, none, message)
-        or has_read_log(log_path, [])
-        or has_bad_list(log_path, options, message)
-        or has_bad_updates(log_path, options, message)
-      :write_failed(_) => io.write_stdout failed _
-    }
-  }
-
-  // It reads only the log and then any updates, and each only once.
-  claim before inputs.read_file(path, _) {
-    match inputs.read_file.calls.size {
-      0 => path == log_path
-      1 => options.updates is some(file) and path == file.path()
-      else => false
-    }
-  }
-
-  claim never uses files except [inputs.read_file]
-
-  trusted_log = read_log(log_path, secret: none)
-  if trusted_log.is_empty() {
-    fail Failure.bad_input(
-      "{log_path.display()}: no events, so its policy would accept an unmeasured boot"
-    )
-  }
-
-  unchecked = match options.any_list {
-    some(list) => register_list.unchecked(list)
-    none => policy.all_checked
-  }
-
-  if trusted_log.all(event => unchecked[event.register]) {
-    fail Failure.bad_input(
-      "--any can't list every register that the log extends, "
-        + "since its sets would accept an unmeasured boot"
-    )
-  }
-
-  updates: Updates = match options.updates {
-    some(file) => read_updates(file.path(), trusted_log, secret: none)
-    none => []
-  }
-
-  allowed = AllowedBoots { trusted_log, updates, unchecked }
-  io.write_stdout(policy_for(options.name, allowed)) catch e {
-    fail Failure.write_failed("couldn't write the policy: {e.unquoted()}")
   }
 }
 

@@ -25,31 +25,6 @@ spec fn has_read_boot(options: ReleaseOptions, is_match: Bool) -> Bool {
   }
 }
 
-spec fn lists_all_measured(options: PolicyOptions, trusted_log: [Event]) -> Bool {
-  options.any_list is some(list)
-    and every event in trusted_log { register_list.lists(list, event.register) }
-}
-
-// Whether the log is valid and has an event, `--any` lists every register that it extends, and the
-// message names that option.
-spec fn has_bad_list(log_path: Path, options: PolicyOptions, message: Str) -> Bool {
-  message.starts_with("--any ") and any read_log(_, _) returned trusted_log {
-    has_read_log(log_path, trusted_log)
-      and trusted_log.size > 0
-      and lists_all_measured(options, trusted_log)
-  }
-}
-
-// Whether the log and `--any` are fine, and something is really wrong with the updates.
-spec fn has_bad_updates(log_path: Path, options: PolicyOptions, message: Str) -> Bool {
-  options.updates is some(file) and any read_log(_, _) returned trusted_log {
-    has_read_log(log_path, trusted_log)
-      and trusted_log.size > 0
-      and not lists_all_measured(options, trusted_log)
-      and is_updates_error(file.path(), trusted_log, none, message)
-  }
-}
-
 // Whether something is really wrong with the log's file or the policy's.
 spec fn is_input_error(options: ReleaseOptions, message: Str) -> Bool {
   is_log_error(options.log.path(), options.secret.path(), message)
@@ -136,28 +111,6 @@ spec fn words_release_error(failure: Failure) -> Bool {
           == "standard output and standard error are the same pipe, so the secret wasn't released")
       or any release.deliver(_, _) failed cause {
         cause is io.Error(error) and message == "couldn't write the secret: {error.unquoted()}"
-      }
-  }
-}
-
-// Whether just the registers that `--any` lists are unchecked. Without it, none is.
-spec fn are_as_listed(unchecked: Unchecked, options: PolicyOptions) -> Bool {
-  every register: Register {
-    unchecked[register] == (options.any_list is some(list) and register_list.lists(list, register))
-  }
-}
-
-// Whether the text is a policy for the trusted log under the named file's updates, or else under
-// none, which checks every register that isn't listed.
-spec fn is_policy_for(text: [u8], trusted_log: [Event], options: PolicyOptions) -> Bool {
-  any allowed: AllowedBoots {
-    allowed.trusted_log == trusted_log
-      and are_as_listed(allowed.unchecked, options)
-      and accepts_only(text, options.name, allowed)
-      and adds_only(text, allowed)
-      and match options.updates {
-        none => allowed.updates.size == 0
-        some(file) => has_read_updates(file.path(), trusted_log, allowed.updates)
       }
   }
 }
