@@ -2,6 +2,7 @@
 import codec
 import file_details
 import io
+import replay { Register }
 import sha256
 import server/scenarios {
   CommandResult, HostProcess, main_host, remove_file, run_command, start_command, write_file,
@@ -27,7 +28,7 @@ fn set_text(name: Str, values: [(Int, Text)]) -> Text {
 fn good_set(name: Str) -> Text { set_text(name, [(0, after_ones), (4, after_both)]) }
 
 const disk_secret = "correct horse battery staple\n"
-const release_command = "release --log boot.log --policy policy --reference good.log --secret key"
+const plain_release = "release --log boot.log --policy policy --reference good.log --secret key"
 
 // The machine starts with a good boot, and with a pipe for standard output.
 fn with_tool(scene: fn()) {
@@ -88,7 +89,7 @@ test "a policy that can't be written is an error" with scenarios {
 }
 
 test "the expected boot gets the secret, and nothing else is printed" with scenarios {
-  with_tool(() => { expect run_command(release_command) == released() })
+  with_tool(() => { expect run_command(plain_release) == released() })
 }
 
 // A run whose output needn't be text.
@@ -101,7 +102,7 @@ fn outcome_of(process: HostProcess) -> Outcome {
 
 fn expect_released(key: [u8]) {
   write_file("key", key)
-  expect outcome_of(start_command(release_command))
+  expect outcome_of(start_command(plain_release))
     == Outcome { exit_code: 0, stdout: key, stderr: "" }
 }
 
@@ -120,7 +121,7 @@ test "any secret arrives unchanged" (first: u8, rest: List<u8>) with scenarios {
 test "a boot that stops short is refused, until the policy allows it" with scenarios {
   with_tool(() => {
     write_file("boot.log", "rom 0 {ones}\nloader 4 {ones}\n")
-    expect run_command(release_command) == refused([
+    expect run_command(plain_release) == refused([
       "set current:",
       "  register 4 differs",
       "    expected {after_both}",
@@ -131,9 +132,9 @@ test "a boot that stops short is refused, until the policy allows it" with scena
     ])
 
     write_file("policy", good_set("current") + run_command("policy boot.log --name next").stdout)
-    expect run_command(release_command) == released()
+    expect run_command(plain_release) == released()
     write_file("boot.log", good_log)
-    expect run_command(release_command) == released()
+    expect run_command(plain_release) == released()
   })
 }
 
@@ -143,8 +144,8 @@ test "a set can be appended to a policy that doesn't end with a line break" with
     write_file("next.log", "rom 0 {twos}\n")
     added = run_command("policy next.log --name next").stdout
     write_file("policy", "{good_set("current").trim_end()}{ending}{added}")
-    expect run_command(release_command) == released()
-    expect run_command(release_command.replace("boot.log", "next.log")) == released()
+    expect run_command(plain_release) == released()
+    expect run_command(plain_release.replace("boot.log", "next.log")) == released()
   })
 }
 
@@ -178,11 +179,11 @@ test "sets on lines of their own allow both boots, and no other" with scenarios 
     write_file("policy", example_set("current", after_v1) + between + example_set("next", after_v2))
     for firmware in [firmware_v1, firmware_v2] {
       write_file("boot.log", example_log(firmware, linux))
-      expect run_command(release_command) == released()
+      expect run_command(plain_release) == released()
     }
 
     write_file("boot.log", example_log(firmware_v2, other_kernel))
-    outcome = run_command(release_command)
+    outcome = run_command(plain_release)
     expect outcome.exit_code == 1 and outcome.stdout == "" and outcome.stderr.contains("set next:")
   })
 }
@@ -194,7 +195,7 @@ test "a policy whose lines have run together is rejected" with scenarios {
       "policy",
       example_set("current", after_v1).trim_end() + example_set("next", after_v2),
     )
-    expect run_command(release_command)
+    expect run_command(plain_release)
       == bad_input("policy: line 17: expected a register, and a digest or `any`")
   })
 }
@@ -202,10 +203,10 @@ test "a policy whose lines have run together is rejected" with scenarios {
 test "a broken reference doesn't stop a good boot, or hide a bad one's registers" with scenarios {
   with_tool(() => {
     write_file("good.log", "rom 16 {ones}\n")
-    expect run_command(release_command) == released()
+    expect run_command(plain_release) == released()
 
     write_file("boot.log", "{good_log}shell 9 {ones}\n")
-    expect run_command(release_command) == refused([
+    expect run_command(plain_release) == refused([
       "set current:",
       "  register 9 differs",
       "    expected {zeros}",
@@ -219,7 +220,7 @@ test "the reference's name can't add a line to a report, or color it" with scena
   with_tool(() => {
     write_file("boot.log", "")
     write_file("a\nb\u{1b}[8m", "oops")
-    outcome = run_command(release_command.replace("good.log", "'a\nb\u{1b}[8m'"))
+    outcome = run_command(plain_release.replace("good.log", "'a\nb\u{1b}[8m'"))
     expect outcome.stderr.lines().last()
       == "the reference can't be compared: "
         + "a\u{fffd}b\u{fffd}[8m: line 1: expected a stage, a register and a digest"
@@ -244,7 +245,7 @@ test "an invalid input releases nothing, even after a part that matches" with sc
   )
   with_tool(() => {
     write_file(file, contents)
-    expect run_command(release_command) == bad_input("{label_of(file)}: {message}")
+    expect run_command(plain_release) == bad_input("{label_of(file)}: {message}")
   })
 }
 
@@ -252,7 +253,7 @@ test "a missing input releases nothing" with scenarios {
   file = each("boot.log", "policy", "key")
   with_tool(() => {
     remove_file(file)
-    expect run_command(release_command) == bad_input("{label_of(file)}: no such file or folder")
+    expect run_command(plain_release) == bad_input("{label_of(file)}: no such file or folder")
   })
 }
 
@@ -261,7 +262,7 @@ test "an input that opens but can't be read releases nothing" with scenarios {
   with_tool(() => {
     remove_file(file)
     main_host().run_function(() => io.make_folders("./{file}"))
-    expect run_command(release_command) == bad_input("{label_of(file)}: it's a folder")
+    expect run_command(plain_release) == bad_input("{label_of(file)}: it's a folder")
   })
 }
 
@@ -276,7 +277,7 @@ fn share_the_pipe() {
 test "the secret isn't written to the pipe that carries the reports" with scenarios {
   with_tool(() => {
     share_the_pipe()
-    expect run_command(release_command) == write_failed(
+    expect run_command(plain_release) == write_failed(
       "standard output and standard error are the same pipe, so the secret wasn't released"
     )
   })
@@ -285,11 +286,11 @@ test "the secret isn't written to the pipe that carries the reports" with scenar
 test "a refusal is the same on a pipe that's shared, or can't be checked" with scenarios {
   with_tool(() => {
     write_file("boot.log", "rom 0 {twos}")
-    usual = run_command(release_command)
+    usual = run_command(plain_release)
     share_the_pipe()
-    expect usual.exit_code == 1 and run_command(release_command) == usual
+    expect usual.exit_code == 1 and run_command(plain_release) == usual
     set_stream("/dev/stdout", :missing)
-    expect run_command(release_command) == usual
+    expect run_command(plain_release) == usual
   })
 }
 
@@ -313,14 +314,14 @@ test "no other standard error stops a release" with scenarios {
   errors = each(Stream.all)
   with_tool(() => {
     set_stream("/dev/stderr", errors)
-    expect run_command(release_command) == released()
+    expect run_command(plain_release) == released()
   })
 }
 
 test "an output that isn't a pipe gets no secret" with scenarios {
   with_tool(() => {
     set_stream("/dev/stdout", :file)
-    expect run_command(release_command)
+    expect run_command(plain_release)
       == write_failed("standard output has to be a pipe to the unlocker")
   })
 }
@@ -329,14 +330,14 @@ test "an output that can't be checked gets no secret, and isn't blamed" with sce
   output: Stream = each(:missing, :broken_link, :link_loop)
   with_tool(() => {
     set_stream("/dev/stdout", output)
-    expect run_command(release_command)
+    expect run_command(plain_release)
       == write_failed("/dev/stdout is missing, so standard output can't be checked")
   })
 }
 
 test "an unlocker that has gone is an error" with scenarios {
   with_tool(() => {
-    process = start_command(release_command)
+    process = start_command(plain_release)
     process.close_output()
     expect process.wait_for_exit(1m) == 3
     expect process.stderr().starts_with("bootgate: couldn't write the secret: ")
@@ -358,7 +359,7 @@ type Ending =
 // The exit code and standard error of a release that ends this way.
 fn messages_of(ending: Ending, key: [u8]) -> (Int?, Text) {
   write_file("key", key)
-  process = start_command(release_command)
+  process = start_command(plain_release)
   if ending is :unlocker_gone { process.close_output() }
   outcome = outcome_of(process)
   expect outcome.stdout == if ending is :released { key } else { [] }
@@ -417,7 +418,7 @@ test "a secret that reads as an input isn't shown through a link" with scenarios
     remove_file(file)
     main_host().run_function(() => file_details.make_symlink("key", "./{file}"))
 
-    outcome = run_command(release_command)
+    outcome = run_command(plain_release)
     expect outcome.exit_code == exit_code and outcome.stdout == ""
     expect outcome.stderr.ends_with("{file}: this is the secret's file\n")
     expect not outcome.stderr.contains("hunter2")
@@ -513,7 +514,7 @@ test "a computed policy accepts the boots with the trusted registers, and no oth
     for boot in boots {
       write_file("boot.log", model_log(boot, "booted"))
       is_same = Slot.all.all(slot => model_value(boot, slot) == model_value(boots[0], slot))
-      outcome = run_command(release_command)
+      outcome = run_command(plain_release)
       expect (outcome.exit_code, outcome.stdout) == if is_same { (0, disk_secret) } else { (1, "") }
     }
   })
@@ -526,7 +527,7 @@ test "a release agrees with a simple model" (boot: Boot, reference: Boot, others
     write_file("boot.log", model_log(boot, "booted"))
     write_file("good.log", model_log(reference, "known"))
     write_file("policy", trusted.map(set => model_set(set)).join(""))
-    expect run_command(release_command) == model_outcome(boot, trusted, reference)
+    expect run_command(plain_release) == model_outcome(boot, trusted, reference)
   })
 }
 
@@ -653,25 +654,25 @@ test "appended sets allow each combination, but not half of an update" with scen
   (firmware, initrd) = (each(fw1, fw2), each(initrd6, initrd7, initrd8))
   with_updates(january, () => {
     write_file("policy", good_set("current").trim_end() + run_command(policy_with_updates).stdout)
-    expect run_command(release_command) == released()
+    expect run_command(plain_release) == released()
 
     for (kernel, its_initrd) in [(linux6, initrd6), (linux7, initrd7), (linux8, initrd8)] {
       write_file("boot.log", machine_log(firmware, kernel, initrd))
-      outcome = run_command(release_command)
+      outcome = run_command(plain_release)
       expect (outcome.exit_code, outcome.stdout)
         == if initrd == its_initrd { (0, disk_secret) } else { (1, "") }
     }
   })
 }
 
-const release_with_updates: Text = "{release_command} --updates updates.txt"
+const release_with_updates: Text = "{plain_release} --updates updates.txt"
 const tampered = "b5c1fb2efc6d6b4674c2fdcc48ce01b43a3b7c03763c0c3355de0099ee0f8c73"
 const allowed: Text = "fw2 {fw1} {fw2}\nlinux7 {linux6} {linux7}\nlinux7 {initrd6} {initrd7}\n"
 
 // The lines that the updates add to this boot's refusal, which is otherwise the same as without.
 fn added_lines(boot: Str) -> List<Text> {
   write_file("boot.log", boot)
-  usual = run_command(release_command)
+  usual = run_command(plain_release)
   outcome = run_command(release_with_updates)
   expect usual.exit_code == 1 and outcome.exit_code == 1 and outcome.stdout == ""
   added = outcome.stderr.strip_prefix(usual.stderr) else panic("the usual report comes first")
@@ -758,7 +759,7 @@ test "the updates' name can't add a line to a report, or color it" with scenario
   with_tool(() => {
     write_file("boot.log", "")
     write_file("a\nb\u{1b}[8m", "a {ones} {ones}")
-    expect run_command("{release_command} --updates 'a\nb\u{1b}[8m'").stderr.lines().last()
+    expect run_command("{plain_release} --updates 'a\nb\u{1b}[8m'").stderr.lines().last()
       == "the updates can't be used: "
         + "a\u{fffd}b\u{fffd}[8m: line 1: the new digest is the same as the old one"
   })
@@ -1022,10 +1023,10 @@ test "a boot with another count gets the secret, unless its kernel differs too" 
     write_file("policy", run_command("policy good.log --any 1").stdout)
     write_file("key", "open sesame")
     write_file("boot.log", counted_log(count42, old_kernel))
-    expect run_command(release_command) == CommandResult { stdout: "open sesame" }
+    expect run_command(plain_release) == CommandResult { stdout: "open sesame" }
 
     write_file("boot.log", counted_log(count42, new_kernel))
-    expect run_command(release_command) == refused([
+    expect run_command(plain_release) == refused([
       "set trusted:",
       "  register 4 differs",
       "    expected {after_old_kernel}",
@@ -1039,7 +1040,7 @@ test "a boot with another count gets the secret, unless its kernel differs too" 
 
 test "only `policy` takes a list, and its help says so" with scenarios {
   with_tool(() => {
-    expect_bad_list(run_command("{release_command} --any 1"))
+    expect_bad_list(run_command("{plain_release} --any 1"))
     expect run_command("policy --help").stdout.contains("--any LIST")
   })
 }
@@ -1084,12 +1085,12 @@ test "an appended set lets a boot differ in the listed registers, and in no othe
     write_file("next.log", trusted)
     added = run_command("policy next.log {any_option(listed)}").stdout
     write_file("policy", good_set("current").trim_end() + added)
-    expect run_command(release_command) == released()
+    expect run_command(plain_release) == released()
 
     all_listed = listed.map(register => "counter {register} {ones}\n").join("")
     for register in 0..16 {
       write_file("boot.log", "{trusted}{all_listed}shell {register} {twos}\n")
-      outcome = run_command(release_command)
+      outcome = run_command(plain_release)
       expect (outcome.exit_code, outcome.stdout)
         == if listed.has(register) { (0, disk_secret) } else { (1, "") }
     }
@@ -1185,13 +1186,13 @@ test "no computed policy gives the secret to a boot that measured nothing" (
     added = run_command("{policy_with_updates} {any_option(listed)}").stdout
     write_file("policy", good_set("current") + added)
     write_file("boot.log", "")
-    outcome = run_command(release_command)
+    outcome = run_command(plain_release)
     expect (outcome.exit_code, outcome.stdout) == (1, "")
   })
 }
 
 fn release_with_secret(value: Str) -> CommandResult {
-  run_command(release_command.replace("--secret key", "'--secret={value}'"))
+  run_command(plain_release.replace("--secret key", "'--secret={value}'"))
 }
 
 test "a secret that's given in place of its file's name isn't shown" with scenarios {
