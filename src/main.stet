@@ -9,9 +9,10 @@ import system
 import ./commands/policy_command { PolicyOptions, print_policy }
 import ./commands/release_command { ReleaseOptions, release_secret }
 
-// The claims on `release_secret` cover every read and write of the secret.
-claim never uses release.load except [release_secret]
-claim never uses release.deliver except [release_secret]
+// The secret is only read and written by `write_secret`, when `release_secret` allows it.
+claim never uses release.load except [release_command.write_secret]
+claim never uses release.deliver except [release_command.write_secret]
+claim never uses release_command.write_secret except [release_secret]
 claim never uses files except [release_secret, print_policy]
 
 // Releases a disk secret only if the machine booted the expected components.

@@ -1,7 +1,7 @@
 // `bootgate release`, which writes the secret if the boot matches, and otherwise explains why not.
 import cli
 import io
-import policy { RegisterSet }
+import policy { Approval, RegisterSet }
 import printf
 import release { has_read }
 import replay { Event, Register, Registers }
@@ -143,6 +143,58 @@ spec fn is_report_of_boot(lines: [Text], options: ReleaseOptions) -> Bool {
   }
 }
 
+// Whether it's this file's turn to be read. The reference and the updates only follow a refusal, so
+// they can't stop a boot that matches.
+spec fn is_next_input(path: Path, options: ReleaseOptions) -> Bool {
+  match inputs.read_file.calls.size {
+    0 => path == options.log.path()
+    1 => path == options.policy.path()
+    2 => path == options.reference.path() and policy.approve returned none
+    3 => options.updates is some(file) and path == file.path() and policy.approve returned none
+    else => false
+  }
+}
+
+// Reads the log and the policy, and fails with the report if they don't match.
+fn approve_boot(options: ReleaseOptions) -> Approval {
+  // A boot is approved exactly when it matches, unless one of those files is at fault. A refusal is
+  // about the boot that was judged, and the reference and updates that were named.
+  claim if succeeds { has_read_boot(options, is_match: true) }
+  claim if fails failure {
+    match failure {
+      :refused(lines) =>
+        has_read_boot(options, is_match: false) and is_report_of_boot(lines, options)
+      :bad_input(message) => is_input_error(options, message)
+      :write_failed(_) => false
+    }
+  }
+
+  // Each input is read once, since a pipe is empty the second time. The list makes every read go
+  // through `read_file`, where this rule sees it.
+  claim before inputs.read_file(path, _) { is_next_input(path, options) }
+  claim never uses files except [inputs.read_file]
+
+  // Only open files that were found not to be the secret's are read. The first list lets off all
+  // that `read_file` calls, so it takes a second one to make `read_all` the only way to read.
+  claim before io.File.read_all(file) {
+    has_compared(file, options.secret.path(), is_secret: false)
+  }
+
+  claim never uses files except [io.open, io.stat, io.File.stat, io.File.read_all]
+
+  log = read_log(options.log.path(), options.secret.path())
+  sets = read_policy(options.policy.path(), options.secret.path())
+  registers = replay.registers_after(log)
+
+  // Approving the registers is the same as matching the log. Without this, the proofs are slow.
+  prove replays_to(log, registers)
+  prove (any set in sets { policy.matches(set, registers) }) == replays_to_a_set(log, sets)
+
+  policy.approve(sets, registers) else fail Failure.refused(
+    report.differing_registers(sets, registers) + explain_departure(log, options)
+  )
+}
+
 // Whether this only puts into words how `load` or `deliver` failed, and adds nothing of the secret
 // or of its file's name.
 spec fn words_release_error(failure: Failure) -> Bool {
@@ -175,72 +227,22 @@ fn load_secret(path: Path) -> release.Secret {
   }
 }
 
-// With no port for messages here, all that can be reported is the failure.
-pub fn release_secret(options: ReleaseOptions) uses files.read, Stdout.write_unbuffered {
-  // The secret isn't written, or even read, until the boot has matched.
-  claim before release.load(path) {
-    path == options.secret.path()
-      and has_read_boot(options, is_match: true)
-      and release.load never called
-  }
+fn write_secret(path: Path, approval: Approval) {
+  // The secret's file is read once, and no other file is.
+  claim before release.load(loaded) { loaded == path and release.load never called }
+  claim never uses files except [release.load, release.deliver]
 
-  claim before release.deliver(_, _) { has_read_boot(options, is_match: true) }
-
-  // A boot that matches gets the secret, unless a file or the output is at fault.
-  claim if fails Failure.refused(_) { has_read_boot(options, is_match: false) }
-  claim if fails Failure.bad_input(message) {
-    is_input_error(options, message) or release.load failed _
-  }
-
-  claim if fails Failure.write_failed(_) { release.deliver failed _ }
-
-  // A refusal is about the boot that was judged, and the reference and updates that were named.
-  claim if fails Failure.refused(lines) { is_report_of_boot(lines, options) }
-
-  // Each input is read once, since a pipe is empty the second time. The reference and the updates
-  // can't stop a boot that matches, since they aren't read then.
-  claim before inputs.read_file(path, _) {
-    match inputs.read_file.calls.size {
-      0 => path == options.log.path()
-      1 => path == options.policy.path()
-      2 => path == options.reference.path() and policy.approve returned none
-      3 => options.updates is some(file) and path == file.path() and policy.approve returned none
-      else => false
-    }
-  }
-
-  // The output is the bytes of the secret's file, once, and nothing else.
-  claim before io.write_stdout(bytes) { has_read(options.secret.path(), bytes) }
+  // The output is that file's bytes, once, and nothing else.
+  claim before io.write_stdout(bytes) { has_read(path, bytes) }
   claim io.write_stdout.calls.size <= 1
   claim if succeeds { release.deliver returned _ and io.write_stdout returned _ }
   claim never uses Stdout except [release.deliver]
   claim never uses Console except [release.deliver]
 
-  // The failure doesn't depend on the secret, whose file is read only by `load`.
-  claim if fails failure { release.load never called or words_release_error(failure) }
+  // Only that file or the output can make this fail, and the failure doesn't depend on the secret.
+  claim if fails failure { words_release_error(failure) }
 
-  claim never uses files except [inputs.read_file, release.load, release.deliver]
-
-  // Until the boot has matched, only open files that were found not to be the secret's are read.
-  claim before io.File.read_all(file) {
-    has_compared(file, options.secret.path(), is_secret: false) or policy.approve returned some(_)
-  }
-
-  claim never uses files except [io.open, io.stat, io.File.stat, io.File.read_all, release.load]
-
-  log = read_log(options.log.path(), options.secret.path())
-  sets = read_policy(options.policy.path(), options.secret.path())
-  registers = replay.registers_after(log)
-
-  // Approving the registers is the same as matching the log. Without this, the proofs are slow.
-  prove replays_to(log, registers)
-  prove (any set in sets { policy.matches(set, registers) }) == replays_to_a_set(log, sets)
-
-  approval = policy.approve(sets, registers) else fail Failure.refused(
-    report.differing_registers(sets, registers) + explain_departure(log, options)
-  )
-
-  secret = load_secret(options.secret.path())
+  secret = load_secret(path)
   release.deliver(secret, approval) catch e {
     fail match e {
       release.MissingOutput(_) =>
@@ -253,4 +255,26 @@ pub fn release_secret(options: ReleaseOptions) uses files.read, Stdout.write_unb
       io.Error(error) => Failure.write_failed("couldn't write the secret: {error.unquoted()}")
     }
   }
+}
+
+// With no port for messages here, all that can be reported is the failure.
+pub fn release_secret(options: ReleaseOptions) uses files.read, Stdout.write_unbuffered {
+  // The secret isn't written, or even read, until the boot has matched.
+  claim before write_secret(path, _) {
+    path == options.secret.path()
+      and approve_boot returned _
+      and has_read_boot(options, is_match: true)
+      and write_secret never called
+  }
+
+  // It only takes these two steps, once each, so their claims are about the whole release.
+  claim before approve_boot(given) { identical(given, options) and approve_boot never called }
+  claim if succeeds { write_secret returned _ }
+  claim if fails failure { approve_boot failed failure or write_secret failed failure }
+  claim never uses files except [approve_boot, write_secret]
+  claim never uses Stdout except [write_secret]
+  claim never uses Console except [write_secret]
+
+  approval = approve_boot(options)
+  write_secret(options.secret.path(), approval)
 }

@@ -114,6 +114,7 @@ pub fn deliver(secret: Secret, _approval: Approval)
   claim if succeeds { io.write_stdout returned _ }
   claim io.write_stdout.calls.size <= 1
   claim never uses Stdout except [io.write_stdout]
+  claim never uses files except [io.stat]
 
   output = find_output() else fail MissingOutput {}
 
