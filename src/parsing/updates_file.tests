@@ -1,3 +1,4 @@
+import policy/update { replacing }
 import ./fields { Problem }
 
 const aa: Text = "aa".repeat(32)
@@ -8,10 +9,6 @@ const trusted_log: List<Event> = [
   Event { line_number: 1, stage: "kernel", register: 4, digest: [0xaa; 32] },
   Event { line_number: 2, stage: "initrd", register: 9, digest: [0xbb; 32] },
 ]
-
-fn replacing(name: UpdateName, pairs: [(u8, u8)]) -> Update {
-  Update { name, replacements: Map.of(pairs, ((from, to)) => ([from; 32], [to; 32])) }
-}
 
 test "lines of one name are one update, whatever their spacing and whatever is between them" {
   text =

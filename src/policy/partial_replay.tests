@@ -1,19 +1,7 @@
-import ./update { Update }
+import replay { log_of }
+import ./update { replacing }
 
-fn replacing(from: u8, to: u8) -> Update {
-  Update { name: "u", replacements: Map.of_pairs([([from; 32], [to; 32])]) }
-}
-
-fn log_of(measurements: [(Register, u8)]) -> List<Event> {
-  measurements.map(((register, byte)) => Event {
-    line_number: 1,
-    stage: "stage",
-    register,
-    digest: [byte; 32],
-  })
-}
-
-const updates: Updates = [replacing(1, 11), replacing(2, 12)]
+const updates: Updates = [replacing("a", [(1, 11)]), replacing("b", [(2, 12)])]
 
 test "only a checked register's events are left, from the first that an update replaces" {
   var unchecked = policy.all_checked

@@ -1,14 +1,8 @@
-fn replacing(name: UpdateName, pairs: [(u8, u8)]) -> Update {
-  Update { name, replacements: Map.of(pairs, ((from, to)) => ([from; 32], [to; 32])) }
-}
+import replay { log_of }
 
-fn log_of(measurements: [(replay.Register, u8)]) -> List<Event> {
-  measurements.map(((register, byte)) => Event {
-    line_number: 1,
-    stage: "stage",
-    register,
-    digest: [byte; 32],
-  })
+// For any layer's tests: an update whose old and new digests repeat these bytes.
+pub fn replacing(name: UpdateName, pairs: [(u8, u8)]) -> Update {
+  Update { name, replacements: Map.of(pairs, ((from, to)) => ([from; 32], [to; 32])) }
 }
 
 test "combinations count in binary, and leave out rivals" {

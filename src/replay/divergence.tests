@@ -1,20 +1,11 @@
-import ./replay { Register }
+import ./replay { log_of }
 
-fn events(measurements: [(Register, u8)]) -> List<Event> {
-  measurements.map(((register, byte)) => Event {
-    line_number: 1,
-    stage: "stage",
-    register,
-    digest: [byte; 32],
-  })
-}
-
-const good: List<Event> = events([(0, 1), (4, 2), (4, 3)])
+const good: List<Event> = log_of([(0, 1), (4, 2), (4, 3)])
 
 test "the earliest change of digest or register is found" {
-  expect first_divergence(events([(0, 1), (4, 9), (4, 9)]), good) == 1
-  expect first_divergence(events([(0, 1), (4, 2), (5, 3)]), good) == 2
-  expect first_divergence(events([(4, 2), (0, 1), (4, 3)]), good) == 0
+  expect first_divergence(log_of([(0, 1), (4, 9), (4, 9)]), good) == 1
+  expect first_divergence(log_of([(0, 1), (4, 2), (5, 3)]), good) == 2
+  expect first_divergence(log_of([(4, 2), (0, 1), (4, 3)]), good) == 0
 }
 
 test "a log that stops early or runs on departs where the shorter one ends" {

@@ -4,6 +4,11 @@ fn event(register: Register, byte: u8) -> Event {
   Event { line_number: 1, stage: "stage", register, digest: [byte; 32] }
 }
 
+// For any layer's tests: a log of these registers, with digests that repeat these bytes.
+pub fn log_of(measurements: [(Register, u8)]) -> List<Event> {
+  measurements.map(((register, byte)) => event(register, byte))
+}
+
 test "registers start as zeros" { expect registers_after([]) == [[0; 32]; 16] }
 
 // The expected values come from Python's hashlib.
