@@ -2,26 +2,23 @@
 # Runs the built program in a bare root folder, like an early boot image.
 import os
 import shutil
-import subprocess
 import sys
 from pathlib import Path
 
-PROGRAM = os.environ["PROGRAM"]
+from helpers import PROGRAM, release_command, run_piped, write_sample
+
 MISSING = b"bootgate: /dev/stdout is missing, so standard output can't be checked\n"
 
 
-def release(log):
-    options = ["--log", log, "--policy", "policy", "--reference", "good.log", "--secret", "key"]
-    run = subprocess.run(
-        ["/bootgate", "release", *options], capture_output=True, preexec_fn=lambda: os.chroot(".")
-    )
+def release_in_root(log):
+    run = run_piped(release_command("/bootgate", log=log), preexec_fn=lambda: os.chroot("."))
     return (run.returncode, run.stdout, run.stderr)
 
 
 def expect_unchecked():
-    outcome = release("good.log")
+    outcome = release_in_root("good.log")
     assert outcome == (3, b"", MISSING), outcome
-    code, output, report = release("bad.log")
+    code, output, report = release_in_root("bad.log")
     assert (code, output) == (1, b"") and b"register 0 differs" in report, (code, output, report)
 
 
@@ -32,10 +29,7 @@ except PermissionError:
     sys.exit()
 
 shutil.copy(PROGRAM, "bootgate")
-Path("good.log").write_text(f"rom 0 {'11' * 32}\n")
-Path("bad.log").write_text(f"rom 0 {'22' * 32}\n")
-Path("policy").write_bytes(subprocess.check_output([PROGRAM, "policy", "good.log"]))
-Path("key").write_text("disk secret")
+write_sample()
 
 expect_unchecked()
 os.mkdir("dev")

@@ -1,33 +1,19 @@
 #!/usr/bin/env python3
 # Checks that updates add little to the built program's time on a long log.
-import hashlib
 import math
-import os
 import random
 import resource
-import subprocess
-from functools import cache
 from pathlib import Path
 
-PROGRAM = os.environ["PROGRAM"]
-RELEASE = "release --log boot.log --policy policy --reference good.log --secret key"
+from helpers import PROGRAM, digest, release_command, run_piped, set_lines, trust, write_log
+
 STAGES = [f"stage{at}" for at in range(12)]
-
-
-# Here an event is a register and a word, and its digest is that word's hash.
-@cache
-def digest(word):
-    return hashlib.sha256(word.encode()).hexdigest()
-
-
-def write_log(name, events):
-    Path(name).write_text("".join(f"s {register} {digest(word)}\n" for register, word in events))
 
 
 # An update is a list of the words that it replaces.
 def write_updates(updates):
     Path("updates").write_text("".join(
-        f"u{at} {digest(word)} {digest('new ' + word)}\n"
+        f"u{at} {digest(word)} {digest('new-' + word)}\n"
         for at, words in enumerate(updates)
         for word in words
     ))
@@ -35,7 +21,7 @@ def write_updates(updates):
 
 def updated(events, updates, chosen):
     replaced = {word for at in chosen for word in updates[at]}
-    return [(register, "new " + word if word in replaced else word) for register, word in events]
+    return [(register, "new-" + word if word in replaced else word) for register, word in events]
 
 
 def seconds_used():
@@ -46,13 +32,11 @@ def seconds_used():
 # The run is killed if it takes much more processor time than it does without the updates, which
 # allows for a machine that's slow or busy.
 def run_with_updates(command):
-    arguments = [PROGRAM, *command.split()]
     start = seconds_used()
-    subprocess.run(arguments, capture_output=True)
+    run_piped(command)
     limit = math.ceil(5 * (seconds_used() - start)) + 2
-    run = subprocess.run(
-        [*arguments, "--updates", "updates"],
-        capture_output=True,
+    run = run_piped(
+        [*command, "--updates", "updates"],
         text=True,
         preexec_fn=lambda: resource.setrlimit(resource.RLIMIT_CPU, (limit, limit)),
     )
@@ -62,11 +46,10 @@ def run_with_updates(command):
 
 # The boot has the chosen updates, and its last event has been tampered with.
 def check_refusal(events, updates, chosen):
-    write_log("good.log", events + [(9, "init")])
+    trust(events + [(9, "init")])
     write_log("boot.log", updated(events, updates, chosen) + [(9, "rootkit")])
     write_updates(updates)
-    Path("policy").write_bytes(subprocess.check_output([PROGRAM, "policy", "good.log"]))
-    run = run_with_updates(RELEASE)
+    run = run_with_updates(release_command())
     lines = run.stderr.splitlines()
     assert (run.returncode, run.stdout) == (1, ""), run
     if chosen:
@@ -82,19 +65,15 @@ def check_refusal(events, updates, chosen):
 def check_policy(events, updates, unchecked):
     write_log("good.log", events)
     write_updates(updates)
-    option = f"--any {','.join(map(str, unchecked))}" if unchecked else ""
-    run = run_with_updates(f"policy good.log {option}")
+    option = ["--any", ",".join(map(str, unchecked))] if unchecked else []
+    run = run_with_updates([PROGRAM, "policy", "good.log", *option])
     sets = run.stdout.split("\nset ")[1:]
     assert (run.returncode, run.stderr, len(sets)) == (0, "", 4096), run.stderr
     for choice in [0b0101_1010_0110, 0b1010_0101_1001]:
         chosen = [at for at in range(12) if choice >> at & 1]
-        values = ["00" * 32] * 16
-        for register, word in updated(events, updates, chosen):
-            joined = bytes.fromhex(values[register] + digest(word))
-            values[register] = hashlib.sha256(joined).hexdigest()
-        entries = [f"{at} {'any' if at in unchecked else values[at]}" for at in range(16)]
         name = "+".join(["trusted", *(f"u{at}" for at in chosen)])
-        assert sets[choice].splitlines() == [name, *entries], sets[choice]
+        expected = set_lines(name, updated(events, updates, chosen), unchecked)
+        assert f"\nset {sets[choice]}".splitlines() == expected, sets[choice]
 
 
 # Returns 200,000 events that repeat some modules, and twelve updates that each replace one stage.
@@ -109,8 +88,6 @@ def draw_modules(rng, count, registers):
         rng.choice(owners).append(module)
     return [(rng.choice(registers), word) for word in words], updates
 
-
-Path("key").write_text("disk secret")
 
 # One module is measured a million times, and has an update.
 check_refusal(

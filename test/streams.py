@@ -6,17 +6,12 @@ import socket
 import subprocess
 from pathlib import Path
 
-PROGRAM = os.environ["PROGRAM"]
-SECRET = b"disk secret"
+from helpers import SECRET, release, write_sample
+
 SAME_PIPE = (
     b"bootgate: standard output and standard error are the same pipe, "
     b"so the secret wasn't released\n"
 )
-
-
-def release(log="good.log", **streams):
-    options = ["--log", log, "--policy", "policy", "--reference", "good.log", "--secret", "key"]
-    return subprocess.run([PROGRAM, "release", *options], **streams)
 
 
 # Returns a new named pipe's reading end, which doesn't wait for a writer.
@@ -25,15 +20,12 @@ def make_pipe(name):
     return open(os.open(name, os.O_RDONLY | os.O_NONBLOCK), "rb")
 
 
-Path("good.log").write_text(f"rom 0 {'11' * 32}\n")
-Path("bad.log").write_text(f"rom 0 {'22' * 32}\n")
-Path("policy").write_bytes(subprocess.check_output([PROGRAM, "policy", "good.log"]))
-Path("key").write_bytes(SECRET)
-report = release("bad.log", capture_output=True).stderr
+write_sample()
+report = release("bad.log").stderr
 assert b"register 0 differs" in report, report
 
 for log, expected in [("good.log", (3, SAME_PIPE)), ("bad.log", (1, report))]:
-    run = release(log, stdout=subprocess.PIPE, stderr=subprocess.STDOUT)
+    run = release(log, stderr=subprocess.STDOUT)
     assert (run.returncode, run.stdout) == expected, run
 
     # A named pipe is the same one under another name, or once it has none.
@@ -62,11 +54,11 @@ for errors in [
     {"stderr": subprocess.DEVNULL},
     {"preexec_fn": lambda: os.close(2)},
 ]:
-    run = release(stdout=subprocess.PIPE, **errors)
+    run = release("good.log", **errors)
     assert (run.returncode, run.stdout) == (0, SECRET), (errors, run)
 
 # One file for both streams isn't a pipe at all.
 with open("boot.txt", "wb") as both:
-    run = release(stdout=both, stderr=both)
+    run = release("good.log", stdout=both, stderr=both)
 outcome = (run.returncode, Path("boot.txt").read_text())
 assert outcome == (3, "bootgate: standard output has to be a pipe to the unlocker\n"), outcome

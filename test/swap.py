@@ -5,18 +5,15 @@ import subprocess
 import threading
 from pathlib import Path
 
-PROGRAM = os.environ["PROGRAM"]
+from helpers import digest, release_command, write_sample
+
 RACE_COUNT = 200
 WORD = "hunter2"
-BOOT_LOG = f"rom 0 {'22' * 32}\n"
 
 
-def start_release(**swapped):
-    files = {"log": "boot.log", "policy": "policy", "reference": "good.log", "secret": "key"}
-    options = [f"--{option}={name}" for option, name in {**files, **swapped}.items()]
-    return subprocess.Popen(
-        [PROGRAM, "release", *options], stdout=subprocess.PIPE, stderr=subprocess.PIPE, text=True
-    )
+def start_release(log="bad.log", **swapped):
+    command = release_command(log=log, **swapped)
+    return subprocess.Popen(command, stdout=subprocess.PIPE, stderr=subprocess.PIPE, text=True)
 
 
 def link_input_to(name):
@@ -24,15 +21,12 @@ def link_input_to(name):
     os.rename("input.new", "input")
 
 
-Path("good.log").write_text(f"rom 0 {'11' * 32}\n")
-Path("boot.log").write_text(BOOT_LOG)
-policy = subprocess.check_output([PROGRAM, "policy", "good.log"], text=True)
-Path("policy").write_text(policy)
+policy = write_sample()
 
 # A report could only quote a secret that reads as a valid input.
 secret_policy = policy.replace("trusted", WORD)
-secret_log = f"{WORD} 0 {'33' * 32}\n"
-secret_updates = f"{WORD} {'11' * 32} {'22' * 32}\n"
+secret_log = f"{WORD} 0 {digest('other')}\n"
+secret_updates = f"{WORD} {digest('rom')} {digest('rootkit')}\n"
 Path("updates").write_text(secret_updates.replace(WORD, "rom2"))
 
 # The policy is swapped while the program waits for its log.
@@ -42,7 +36,7 @@ os.mkfifo("slow.log")
 run = start_release(log="slow.log", policy="input")
 with open("slow.log", "w") as log:
     link_input_to("key")
-    log.write(BOOT_LOG)
+    log.write(Path("bad.log").read_text())
 outcome = (run.communicate(), run.returncode)
 assert outcome == (("", "bootgate: input: this is the secret's file\n"), 2), outcome
 
@@ -55,7 +49,7 @@ def keep_swapping(name, is_done):
 
 # Each input is swapped back and forth, and every run has to end as it would for one of the two.
 for option, name, secret in [
-    ("log", "boot.log", secret_log),
+    ("log", "bad.log", secret_log),
     ("policy", "policy", secret_policy),
     ("reference", "good.log", secret_log),
     ("updates", "updates", secret_updates),
