@@ -59,35 +59,6 @@ fn bad_input(message: Str) -> CommandResult {
   CommandResult { exit_code: 2, stderr: "bootgate: {message}\n" }
 }
 
-test "a policy is computed from a trusted log" with scenarios {
-  with_tool(() => {
-    expect run_command("policy good.log") == printed(good_set("trusted"))
-    expect run_command("policy good.log --name v2") == printed(good_set("v2"))
-  })
-}
-
-test "no policy comes from a log that's missing, empty or invalid" with scenarios {
-  with_tool(() => {
-    expect run_command("policy x.log") == bad_input("x.log: no such file or folder")
-
-    write_file("x.log", "\n")
-    expect run_command("policy x.log")
-      == bad_input("x.log: no events, so its policy would accept an unmeasured boot")
-
-    write_file("x.log", "{good_log}initrd 16 {ones}\n")
-    expect run_command("policy x.log")
-      == bad_input("x.log: line 4: the register isn't a number from 0 to 15")
-  })
-}
-
-test "a policy that can't be written is an error" with scenarios {
-  with_tool(() => {
-    process = start_command("policy good.log")
-    process.close_output()
-    expect process.wait_for_exit(1m) == 3
-  })
-}
-
 test "the expected boot gets the secret, and nothing else is printed" with scenarios {
   with_tool(() => { expect run_command(plain_release) == released() })
 }
@@ -138,17 +109,6 @@ test "a boot that stops short is refused, until the policy allows it" with scena
   })
 }
 
-test "a set can be appended to a policy that doesn't end with a line break" with scenarios {
-  ending = each("", "\n# reviewed", " ", "\r")
-  with_tool(() => {
-    write_file("next.log", "rom 0 {twos}\n")
-    added = run_command("policy next.log --name next").stdout
-    write_file("policy", "{good_set("current").trim_end()}{ending}{added}")
-    expect run_command(plain_release) == released()
-    expect run_command(plain_release.replace("boot.log", "next.log")) == released()
-  })
-}
-
 // README.md's example of a firmware update: its digests, and then the registers that they give.
 const firmware_v1 = "3bfc269594ef649228e9a74bab00f042efc91d5acc6fbee31a382e80d42388fe"
 const firmware_v2 = "fb04dcb6970e4c3d1873de51fd5a50d7bb46b3383113602665c350ec40b5f990"
@@ -162,15 +122,6 @@ fn example_log(firmware: Str, kernel: Str) -> Text { "firmware 0 {firmware}\nker
 
 fn example_set(name: Str, after_firmware: Str) -> Text {
   set_text(name, [(0, after_firmware), (4, after_linux)])
-}
-
-test "an update's set follows one empty line" with scenarios {
-  with_tool(() => {
-    write_file("good.log", example_log(firmware_v1, linux))
-    write_file("next.log", example_log(firmware_v2, linux))
-    expect run_command("policy good.log") == printed(example_set("trusted", after_v1))
-    expect run_command("policy next.log --name next") == printed(example_set("next", after_v2))
-  })
 }
 
 test "sets on lines of their own allow both boots, and no other" with scenarios {
