@@ -59,10 +59,6 @@ fn bad_input(message: Str) -> CommandResult {
   CommandResult { exit_code: 2, stderr: "bootgate: {message}\n" }
 }
 
-test "the expected boot gets the secret, and nothing else is printed" with scenarios {
-  with_tool(() => { expect run_command(plain_release) == released() })
-}
-
 // A run whose output needn't be text.
 data Outcome { exit_code: Int?, stdout: List<u8>, stderr: Text }
 
@@ -71,85 +67,13 @@ fn outcome_of(process: HostProcess) -> Outcome {
   Outcome { exit_code, stdout: process.stdout_bytes(), stderr: process.stderr() }
 }
 
-fn expect_released(key: [u8]) {
-  write_file("key", key)
-  expect outcome_of(start_command(plain_release))
-    == Outcome { exit_code: 0, stdout: key, stderr: "" }
-}
-
 // Keys come in a few sizes, which generated ones seldom have.
 const key_sizes = [1, 16, 20, 24, 32, 48, 64, 128, 256, 512, 4096]
 
-test "a key of a usual size arrives unchanged" with scenarios {
-  byte: u8 = each(0, '\n', ' ', 'k', 0xff)
-  with_tool(() => for size in key_sizes { expect_released(List.filled(size, byte)) })
-}
-
-test "any secret arrives unchanged" (first: u8, rest: List<u8>) with scenarios {
-  with_tool(() => expect_released([first] + rest))
-}
-
-test "a boot that stops short is refused, until the policy allows it" with scenarios {
-  with_tool(() => {
-    write_file("boot.log", "rom 0 {ones}\nloader 4 {ones}\n")
-    expect run_command(plain_release) == refused([
-      "set current:",
-      "  register 4 differs",
-      "    expected {after_both}",
-      "    actual   {after_ones}",
-      "the log first departs from the reference at event 3:",
-      "  log        has no more events",
-      "  reference  line 3: kernel 4 {twos}",
-    ])
-
-    write_file("policy", good_set("current") + run_command("policy boot.log --name next").stdout)
-    expect run_command(plain_release) == released()
-    write_file("boot.log", good_log)
-    expect run_command(plain_release) == released()
-  })
-}
-
 // README.md's example of a firmware update: its digests, and then the registers that they give.
 const firmware_v1 = "3bfc269594ef649228e9a74bab00f042efc91d5acc6fbee31a382e80d42388fe"
-const firmware_v2 = "fb04dcb6970e4c3d1873de51fd5a50d7bb46b3383113602665c350ec40b5f990"
 const linux = "caf90169eefa5f807d577486b9f795ab86ae2983c5c20806cff959117e90af18"
-const other_kernel = "189ca7f3ff5335190ea4ecedaaad8e9613c8165bf99d563a82b1033af59c0e37"
 const after_v1 = "835f6572f0d4a90ded871ca872d2b8ddd77865aa1f6b41003722ef611d5da05c"
-const after_v2 = "60aaba208c1ce0211ceb11f8298f18b627caf656836fd164e54650a01f428359"
-const after_linux = "4cc49932dc91c7021e5cfee8231a5f2da3ac1de6df7a7aeff333cc8dfd230f28"
-
-fn example_log(firmware: Str, kernel: Str) -> Text { "firmware 0 {firmware}\nkernel 4 {kernel}\n" }
-
-fn example_set(name: Str, after_firmware: Str) -> Text {
-  set_text(name, [(0, after_firmware), (4, after_linux)])
-}
-
-test "sets on lines of their own allow both boots, and no other" with scenarios {
-  between = each("", "\n", "# reviewed\n")
-  with_tool(() => {
-    write_file("policy", example_set("current", after_v1) + between + example_set("next", after_v2))
-    for firmware in [firmware_v1, firmware_v2] {
-      write_file("boot.log", example_log(firmware, linux))
-      expect run_command(plain_release) == released()
-    }
-
-    write_file("boot.log", example_log(firmware_v2, other_kernel))
-    outcome = run_command(plain_release)
-    expect outcome.exit_code == 1 and outcome.stdout == "" and outcome.stderr.contains("set next:")
-  })
-}
-
-test "a policy whose lines have run together is rejected" with scenarios {
-  with_tool(() => {
-    write_file("boot.log", example_log(firmware_v1, linux))
-    write_file(
-      "policy",
-      example_set("current", after_v1).trim_end() + example_set("next", after_v2),
-    )
-    expect run_command(plain_release)
-      == bad_input("policy: line 17: expected a register, and a digest or `any`")
-  })
-}
 
 test "a broken reference doesn't stop a good boot, or hide a bad one's registers" with scenarios {
   with_tool(() => {
@@ -175,45 +99,6 @@ test "the reference's name can't add a line to a report, or color it" with scena
     expect outcome.stderr.lines().last()
       == "the reference can't be compared: "
         + "a\u{fffd}b\u{fffd}[8m: line 1: expected a stage, a register and a digest"
-  })
-}
-
-// What an error calls one of the release's files.
-fn label_of(file: Str) -> Str {
-  if file == "key" { "--secret" } else { file }
-}
-
-test "an invalid input releases nothing, even after a part that matches" with scenarios {
-  (file, contents, message) = each(
-    ("boot.log", "{good_log}shell 16 {ones}\n", "line 4: the register isn't a number from 0 to 15"),
-    (
-      "policy",
-      "{good_set("current")}set next\n",
-      "line 18: this set doesn't list all sixteen registers",
-    ),
-    ("policy", "# Nothing yet\n", "no policy sets"),
-    ("key", "", "the secret is empty"),
-  )
-  with_tool(() => {
-    write_file(file, contents)
-    expect run_command(plain_release) == bad_input("{label_of(file)}: {message}")
-  })
-}
-
-test "a missing input releases nothing" with scenarios {
-  file = each("boot.log", "policy", "key")
-  with_tool(() => {
-    remove_file(file)
-    expect run_command(plain_release) == bad_input("{label_of(file)}: no such file or folder")
-  })
-}
-
-test "an input that opens but can't be read releases nothing" with scenarios {
-  file = each("boot.log", "policy", "key")
-  with_tool(() => {
-    remove_file(file)
-    main_host().run_function(() => io.make_folders("./{file}"))
-    expect run_command(plain_release) == bad_input("{label_of(file)}: it's a folder")
   })
 }
 

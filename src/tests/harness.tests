@@ -1,7 +1,7 @@
 // Runs the real main on a simulation of the sample machine, and words the ways that a run can end.
 import file_details
 import io
-import server/scenarios { CommandResult, main_host, write_file }
+import server/scenarios { CommandResult, HostProcess, main_host, run_command, write_file }
 import /src/main
 import ./machine { good_log, set_for }
 
@@ -34,3 +34,30 @@ pub fn released() -> CommandResult { CommandResult { stdout: disk_secret } }
 pub fn bad_input(message: Str) -> CommandResult {
   CommandResult { exit_code: 2, stderr: "bootgate: {message}\n" }
 }
+
+pub fn refused(lines: [Text]) -> CommandResult {
+  heading = "bootgate: the boot matches no policy set, so the secret wasn't released"
+  CommandResult { exit_code: 1, stderr: "{heading}\n{lines.join("\n")}\n" }
+}
+
+// Expects this boot to get the secret, or else to be refused with nothing on standard output.
+pub fn expect_unlock(log: Str, is_allowed: Bool) {
+  write_file("boot.log", log)
+  outcome = run_command(plain_release)
+  if is_allowed {
+    expect outcome == released()
+  } else {
+    expect outcome.exit_code == 1 and outcome.stdout == ""
+  }
+}
+
+// A run whose output needn't be text.
+pub data Outcome { exit_code: Int?, stdout: List<u8>, stderr: Text }
+
+pub fn outcome_of(process: HostProcess) -> Outcome {
+  exit_code = process.wait_for_exit(1m)
+  Outcome { exit_code, stdout: process.stdout_bytes(), stderr: process.stderr() }
+}
+
+// Keys come in a few sizes, which generated ones seldom have.
+pub const key_sizes = [1, 16, 20, 24, 32, 48, 64, 128, 256, 512, 4096]

@@ -56,6 +56,15 @@ pub fn set_for(name: Str, log: Str, unchecked: [Int] = []) -> Text {
   text
 }
 
+// What a report says of a register whose value after the log isn't the trusted log's.
+pub fn differs(register: Int, trusted_log: Str, log: Str) -> List<Text> {
+  [
+    "  register {register} differs",
+    "    expected {values_after(trusted_log)[register]}",
+    "    actual   {values_after(log)[register]}",
+  ]
+}
+
 test "the good boot's registers are those that Python's hashlib gives" {
   var expected = List.filled(16, zeros)
   expected[0] = "835f6572f0d4a90ded871ca872d2b8ddd77865aa1f6b41003722ef611d5da05c"
