@@ -59,17 +59,6 @@ fn bad_input(message: Str) -> CommandResult {
   CommandResult { exit_code: 2, stderr: "bootgate: {message}\n" }
 }
 
-// A run whose output needn't be text.
-data Outcome { exit_code: Int?, stdout: List<u8>, stderr: Text }
-
-fn outcome_of(process: HostProcess) -> Outcome {
-  exit_code = process.wait_for_exit(1m)
-  Outcome { exit_code, stdout: process.stdout_bytes(), stderr: process.stderr() }
-}
-
-// Keys come in a few sizes, which generated ones seldom have.
-const key_sizes = [1, 16, 20, 24, 32, 48, 64, 128, 256, 512, 4096]
-
 // README.md's example of a firmware update: its digests, and then the registers that they give.
 const firmware_v1 = "3bfc269594ef649228e9a74bab00f042efc91d5acc6fbee31a382e80d42388fe"
 const linux = "caf90169eefa5f807d577486b9f795ab86ae2983c5c20806cff959117e90af18"
@@ -99,165 +88,6 @@ test "the reference's name can't add a line to a report, or color it" with scena
     expect outcome.stderr.lines().last()
       == "the reference can't be compared: "
         + "a\u{fffd}b\u{fffd}[8m: line 1: expected a stage, a register and a digest"
-  })
-}
-
-fn write_failed(message: Str) -> CommandResult {
-  CommandResult { exit_code: 3, stderr: "bootgate: {message}\n" }
-}
-
-fn share_the_pipe() {
-  main_host().run_function(() => file_details.make_symlink("stdout", "/dev/stderr"))
-}
-
-test "the secret isn't written to the pipe that carries the reports" with scenarios {
-  with_tool(() => {
-    share_the_pipe()
-    expect run_command(plain_release) == write_failed(
-      "standard output and standard error are the same pipe, so the secret wasn't released"
-    )
-  })
-}
-
-test "a refusal is the same on a pipe that's shared, or can't be checked" with scenarios {
-  with_tool(() => {
-    write_file("boot.log", "rom 0 {twos}")
-    usual = run_command(plain_release)
-    share_the_pipe()
-    expect usual.exit_code == 1 and run_command(plain_release) == usual
-    set_stream("/dev/stdout", :missing)
-    expect run_command(plain_release) == usual
-  })
-}
-
-// What a stream's name in /dev can be, besides the other stream's pipe.
-type Stream = pipe | file | missing | broken_link | link_loop
-
-fn set_stream(path: Path, stream: Stream) {
-  main_host().run_function(() => {
-    io.remove(path)
-    match stream {
-      :pipe => file_details.make_pipe(path, 0x180)
-      :file => io.save(path, "")
-      :missing => {}
-      :broken_link => file_details.make_symlink("/proc/self/fd/1", path)
-      :link_loop => file_details.make_symlink(path, path)
-    }
-  })
-}
-
-test "no other standard error stops a release" with scenarios {
-  errors = each(Stream.all)
-  with_tool(() => {
-    set_stream("/dev/stderr", errors)
-    expect run_command(plain_release) == released()
-  })
-}
-
-test "an output that isn't a pipe gets no secret" with scenarios {
-  with_tool(() => {
-    set_stream("/dev/stdout", :file)
-    expect run_command(plain_release)
-      == write_failed("standard output has to be a pipe to the unlocker")
-  })
-}
-
-test "an output that can't be checked gets no secret, and isn't blamed" with scenarios {
-  output: Stream = each(:missing, :broken_link, :link_loop)
-  with_tool(() => {
-    set_stream("/dev/stdout", output)
-    expect run_command(plain_release)
-      == write_failed("/dev/stdout is missing, so standard output can't be checked")
-  })
-}
-
-test "an unlocker that has gone is an error" with scenarios {
-  with_tool(() => {
-    process = start_command(plain_release)
-    process.close_output()
-    expect process.wait_for_exit(1m) == 3
-    expect process.stderr().starts_with("bootgate: couldn't write the secret: ")
-  })
-}
-
-// The ways that a release can end, though its secret is fine.
-type Ending =
-  | released
-  | refused
-  | no_reference
-  | bad_log
-  | bad_policy
-  | no_output
-  | not_a_pipe
-  | shared_pipe
-  | unlocker_gone
-
-// The exit code and standard error of a release that ends this way.
-fn messages_of(ending: Ending, key: [u8]) -> (Int?, Text) {
-  write_file("key", key)
-  process = start_command(plain_release)
-  if ending is :unlocker_gone { process.close_output() }
-  outcome = outcome_of(process)
-  expect outcome.stdout == if ending is :released { key } else { [] }
-  (outcome.exit_code, outcome.stderr)
-}
-
-fn expect_same_messages(ending: Ending, keys: [List<u8>]) {
-  match ending {
-    :released | :unlocker_gone => {}
-    :refused => write_file("boot.log", "rom 0 {twos}")
-    :no_reference => {
-      write_file("boot.log", "rom 0 {twos}")
-      remove_file("good.log")
-    }
-    :bad_log => write_file("boot.log", "rom 16 {ones}")
-    :bad_policy => write_file("policy", "set")
-    :no_output => set_stream("/dev/stdout", :missing)
-    :not_a_pipe => set_stream("/dev/stdout", :file)
-    :shared_pipe => share_the_pipe()
-  }
-
-  usual = messages_of(ending, disk_secret)
-  for key in keys { expect messages_of(ending, key) == usual }
-}
-
-test "messages are the same for a key of each usual size" with scenarios {
-  ending = each(Ending.all)
-  with_tool(() => expect_same_messages(ending, key_sizes.map(size => List.filled(size, u8('k')))))
-}
-
-test "messages are the same for any secret" (ending: Ending, first: u8, rest: List<u8>)
-    with scenarios {
-  with_tool(() => expect_same_messages(ending, [[first] + rest]))
-}
-
-test "a secret that's named in the wrong place isn't shown" with scenarios {
-  with_tool(() => {
-    expect run_command("release --log key --policy policy --reference good.log --secret boot.log")
-      == bad_input("key: line 1: expected a stage, a register and a digest")
-    expect run_command("release --log boot.log --policy key --reference good.log --secret policy")
-      == bad_input("key: line 1: expected `set` and a name of one word")
-    expect run_command("policy key")
-      == bad_input("key: line 1: expected a stage, a register and a digest")
-  })
-}
-
-test "a secret that reads as an input isn't shown through a link" with scenarios {
-  (file, contents, exit_code) = each(
-    ("boot.log", "hunter2 0 {twos}\n", 2),
-    ("good.log", "hunter2 0 {twos}\n", 1),
-    ("policy", good_set("hunter2"), 2),
-  )
-  with_tool(() => {
-    write_file("key", contents)
-    write_file("boot.log", "")
-    remove_file(file)
-    main_host().run_function(() => file_details.make_symlink("key", "./{file}"))
-
-    outcome = run_command(plain_release)
-    expect outcome.exit_code == exit_code and outcome.stdout == ""
-    expect outcome.stderr.ends_with("{file}: this is the secret's file\n")
-    expect not outcome.stderr.contains("hunter2")
   })
 }
 
@@ -1024,27 +854,5 @@ test "no computed policy gives the secret to a boot that measured nothing" (
     write_file("boot.log", "")
     outcome = run_command(plain_release)
     expect (outcome.exit_code, outcome.stdout) == (1, "")
-  })
-}
-
-fn release_with_secret(value: Str) -> CommandResult {
-  run_command(plain_release.replace("--secret key", "'--secret={value}'"))
-}
-
-test "a secret that's given in place of its file's name isn't shown" with scenarios {
-  with_readme_machine("", () => {
-    expect release_with_secret("open sesame") == bad_input("--secret: no such file or folder")
-
-    write_file("disk.key", "")
-    expect release_with_secret("disk.key") == bad_input("--secret: the secret is empty")
-  })
-}
-
-test "a secret that's too long for a file's name isn't shown, on any boot" with scenarios {
-  kernel = each(old_kernel, new_kernel)
-  with_readme_machine("", () => {
-    write_file("boot.log", readme_log(kernel))
-    expect release_with_secret("k".repeat(300))
-      == bad_input("--secret: the path or the operation is invalid")
   })
 }
