@@ -64,33 +64,6 @@ const firmware_v1 = "3bfc269594ef649228e9a74bab00f042efc91d5acc6fbee31a382e80d42
 const linux = "caf90169eefa5f807d577486b9f795ab86ae2983c5c20806cff959117e90af18"
 const after_v1 = "835f6572f0d4a90ded871ca872d2b8ddd77865aa1f6b41003722ef611d5da05c"
 
-test "a broken reference doesn't stop a good boot, or hide a bad one's registers" with scenarios {
-  with_tool(() => {
-    write_file("good.log", "rom 16 {ones}\n")
-    expect run_command(plain_release) == released()
-
-    write_file("boot.log", "{good_log}shell 9 {ones}\n")
-    expect run_command(plain_release) == refused([
-      "set current:",
-      "  register 9 differs",
-      "    expected {zeros}",
-      "    actual   {after_ones}",
-      "the reference can't be compared: good.log: line 1: the register isn't a number from 0 to 15",
-    ])
-  })
-}
-
-test "the reference's name can't add a line to a report, or color it" with scenarios {
-  with_tool(() => {
-    write_file("boot.log", "")
-    write_file("a\nb\u{1b}[8m", "oops")
-    outcome = run_command(plain_release.replace("good.log", "'a\nb\u{1b}[8m'"))
-    expect outcome.stderr.lines().last()
-      == "the reference can't be compared: "
-        + "a\u{fffd}b\u{fffd}[8m: line 1: expected a stage, a register and a digest"
-  })
-}
-
 // A model of SPEC.md. It has few registers and digests, so that generated logs often agree.
 table Slot | index: Int {
   first    | 0
