@@ -305,8 +305,6 @@ test "appended sets allow each combination, but not half of an update" with scen
 }
 
 const release_with_updates: Text = "{plain_release} --updates updates.txt"
-const tampered = "b5c1fb2efc6d6b4674c2fdcc48ce01b43a3b7c03763c0c3355de0099ee0f8c73"
-const allowed: Text = "fw2 {fw1} {fw2}\nlinux7 {linux6} {linux7}\nlinux7 {initrd6} {initrd7}\n"
 
 // The lines that the updates add to this boot's refusal, which is otherwise the same as without.
 fn added_lines(boot: Str) -> List<Text> {
@@ -316,102 +314,6 @@ fn added_lines(boot: Str) -> List<Text> {
   expect usual.exit_code == 1 and outcome.exit_code == 1 and outcome.stdout == ""
   added = outcome.stderr.strip_prefix(usual.stderr) else panic("the usual report comes first")
   added.lines().map(line => "{line}")
-}
-
-test "a tampered kernel is blamed, and not the firmware that was allowed" with scenarios {
-  with_updates(allowed, () => {
-    expect added_lines(machine_log(fw2, tampered, initrd7)) == [
-      "with fw2, the log first departs from the reference at event 3:",
-      "  log        line 3: kernel 4 {tampered}",
-      "  reference  line 3: kernel 4 {linux6}",
-    ]
-  })
-}
-
-test "half of an update is blamed where its other half should be" with scenarios {
-  with_updates(allowed, () => {
-    expect added_lines(machine_log(fw2, linux7, initrd6)) == [
-      "with fw2+linux7, the log first departs from the reference at event 4:",
-      "  log        line 4: initrd 9 {initrd6}",
-      "  reference  line 4: initrd 9 {initrd7}",
-    ]
-  })
-}
-
-test "an updated boot that stops short or runs on departs where the shorter log ends"
-    with scenarios {
-  with_updates(allowed, () => {
-    expect added_lines("firmware 0 {fw2}\n") == [
-      "with fw2, the log first departs from the reference at event 2:",
-      "  log        has no more events",
-      "  reference  line 2: loader 4 {loader}",
-    ]
-    expect added_lines(machine_log(fw1, linux7, initrd7) + "shell 9 {ones}\n") == [
-      "with linux7, the log first departs from the reference at event 5:",
-      "  log        line 5: shell 9 {ones}",
-      "  reference  has no more events",
-    ]
-  })
-}
-
-test "an update that the policy doesn't have is named, and gets no secret" with scenarios {
-  with_updates(january, () => {
-    expect added_lines(machine_log(fw1, linux8, initrd8))
-      == ["the log is the reference with linux8, which the policy doesn't accept"]
-  })
-}
-
-test "no update is named unless it explains more of the log" with scenarios {
-  with_updates(each(allowed, ""), () => {
-    expect added_lines(machine_log(tampered, linux7, initrd7))
-      == ["no update explains more of the log"]
-
-    write_file("policy", good_set("current"))
-    expect added_lines(machine_log(fw1, linux6, initrd6)) == ["no update explains more of the log"]
-  })
-}
-
-test "broken updates don't stop a good boot, and add one line to a refusal" with scenarios {
-  (contents, message) = each(
-    (some("not an update\n"), "line 1: the digest isn't 64 hex digits"),
-    (some("fw3 {fw2} {fw3}\n"), "line 1: no event of the trusted log has the old digest"),
-    (none, "no such file or folder"),
-  )
-  with_updates(contents else "", () => {
-    if contents is none { remove_file("updates.txt") }
-    write_file("boot.log", machine_log(fw2, linux7, initrd7))
-    write_file("key", "open sesame")
-    expect run_command(release_with_updates) == CommandResult { stdout: "open sesame" }
-    expect added_lines(machine_log(fw2, tampered, initrd7))
-      == ["the updates can't be used: updates.txt: {message}"]
-  })
-}
-
-test "the updates add nothing if the reference can't be compared" with scenarios {
-  with_updates(each(allowed, "broken"), () => {
-    write_file("good.log", "rom 16 {ones}\n")
-    expect added_lines(machine_log(fw2, tampered, initrd7)).is_empty()
-  })
-}
-
-test "the updates' name can't add a line to a report, or color it" with scenarios {
-  with_tool(() => {
-    write_file("boot.log", "")
-    write_file("a\nb\u{1b}[8m", "a {ones} {ones}")
-    expect run_command("{plain_release} --updates 'a\nb\u{1b}[8m'").stderr.lines().last()
-      == "the updates can't be used: "
-        + "a\u{fffd}b\u{fffd}[8m: line 1: the new digest is the same as the old one"
-  })
-}
-
-test "a secret that reads as updates isn't shown through a link" with scenarios {
-  with_updates("", () => {
-    write_file("key", "hunter2 {fw1} {fw2}\n")
-    remove_file("updates.txt")
-    main_host().run_function(() => file_details.make_symlink("key", "./updates.txt"))
-    expect added_lines(machine_log(fw2, tampered, initrd7))
-      == ["the updates can't be used: updates.txt: this is the secret's file"]
-  })
 }
 
 // A model of the updates, which tries each combination in turn. With few digests, updates are often

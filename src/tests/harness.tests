@@ -7,6 +7,7 @@ import ./machine { good_log, set_for }
 
 pub const disk_secret = "correct horse battery staple\n"
 pub const plain_release = "release --log boot.log --policy policy --reference good.log --secret key"
+pub const release_with_updates: Text = "{plain_release} --updates updates.txt"
 
 // The machine starts with a good boot, and with a pipe for standard output.
 pub fn with_machine(scene: fn()) {
@@ -61,3 +62,20 @@ pub fn outcome_of(process: HostProcess) -> Outcome {
 
 // Keys come in a few sizes, which generated ones seldom have.
 pub const key_sizes = [1, 16, 20, 24, 32, 48, 64, 128, 256, 512, 4096]
+
+pub fn with_updates(updates: Str, scene: fn()) {
+  with_machine(() => {
+    write_file("updates.txt", updates)
+    scene()
+  })
+}
+
+// The lines that the updates add to this boot's refusal, which is otherwise the same as without.
+pub fn added_lines(log: Str) -> List<Text> {
+  write_file("boot.log", log)
+  usual = run_command(plain_release)
+  outcome = run_command(release_with_updates)
+  expect usual.exit_code == 1 and outcome.exit_code == 1 and outcome.stdout == ""
+  added = outcome.stderr.strip_prefix(usual.stderr) else panic("the usual report comes first")
+  added.lines().map(line => "{line}")
+}

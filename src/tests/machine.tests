@@ -56,6 +56,30 @@ pub fn set_for(name: Str, log: Str, unchecked: [Int] = []) -> Text {
   text
 }
 
+// A line of an updates file.
+pub fn change(name: Str, from: Str, to: Str) -> Text { "{name} {digest(from)} {digest(to)}\n" }
+
+pub const fw2: Text = change("fw2", "v1", "v2")
+
+pub const linux7: Text =
+  change("linux7", "linux6", "linux7") + change("linux7", "initrd6", "initrd7")
+
+// Three updates, of which two are rivals whose lines are mixed, and the sets that they give.
+pub const january: Text = "# January\n{fw2}"
+  + change("linux7", "linux6", "linux7")
+  + change("linux8", "linux6", "linux8")
+  + change("linux7", "initrd6", "initrd7")
+  + change("linux8", "initrd6", "initrd8").trim_end()
+
+pub const january_sets: List<Text> = [
+  set_for("trusted", good_log),
+  set_for("trusted+fw2", boot_log(firmware: "v2")),
+  set_for("trusted+linux7", boot_log(kernel: "linux7", initrd: "initrd7")),
+  set_for("trusted+fw2+linux7", boot_log(firmware: "v2", kernel: "linux7", initrd: "initrd7")),
+  set_for("trusted+linux8", boot_log(kernel: "linux8", initrd: "initrd8")),
+  set_for("trusted+fw2+linux8", boot_log(firmware: "v2", kernel: "linux8", initrd: "initrd8")),
+]
+
 // What a report says of a register whose value after the log isn't the trusted log's.
 pub fn differs(register: Int, trusted_log: Str, log: Str) -> List<Text> {
   [

@@ -4,9 +4,9 @@ import server/scenarios {
   CommandResult, main_host, remove_file, run_command, start_command, write_file,
 }
 import ./harness {
-  bad_input, disk_secret, key_sizes, outcome_of, plain_release, refused, with_machine,
+  added_lines, bad_input, disk_secret, key_sizes, outcome_of, plain_release, refused, with_machine,
 }
-import ./machine { boot_log, differs, event, good_log, set_for }
+import ./machine { boot_log, change, differs, event, good_log, set_for }
 import ./streams { set_stream, share_the_pipe }
 
 // The ways that a release can end, though its secret is fine.
@@ -89,6 +89,15 @@ test "a secret that reads as an input isn't shown through a link" with scenarios
     expect outcome.exit_code == exit_code and outcome.stdout == ""
     expect outcome.stderr.ends_with("{file}: this is the secret's file\n")
     expect not outcome.stderr.contains("hunter2")
+  })
+}
+
+test "a secret that reads as updates isn't shown through a link" with scenarios {
+  with_machine(() => {
+    write_file("key", change("hunter2", "v1", "v2"))
+    main_host().run_function(() => file_details.make_symlink("key", "./updates.txt"))
+    expect added_lines(boot_log(firmware: "v2", kernel: "rootkit"))
+      == ["the updates can't be used: updates.txt: this is the secret's file"]
   })
 }
 
