@@ -61,7 +61,6 @@ fn bad_input(message: Str) -> CommandResult {
 
 // README.md's example of a firmware update: its digests, and then the registers that they give.
 const firmware_v1 = "3bfc269594ef649228e9a74bab00f042efc91d5acc6fbee31a382e80d42388fe"
-const linux = "caf90169eefa5f807d577486b9f795ab86ae2983c5c20806cff959117e90af18"
 const after_v1 = "835f6572f0d4a90ded871ca872d2b8ddd77865aa1f6b41003722ef611d5da05c"
 
 // A model of SPEC.md. It has few registers and digests, so that generated logs often agree.
@@ -173,14 +172,11 @@ test "a release agrees with a simple model" (boot: Boot, reference: Boot, others
 // A machine with four components, the digests of their updates, and the registers that they give.
 const fw1 = "b4c27708df6c0676f33b54b914ddc9d4e29612c78cce10a4dd535d9f3e4bbde9"
 const fw2 = "90bd3e03369629e2dbdada5db554c628392cc9d456217ba25f2db0ff0c24fa37"
-const fw3 = "eabeb2dfbbfb8c75283fc95e5475a7d2267e3d4c408065156440536af454155d"
 const loader = "e5a08ffd3d7509c66e79642edbdcd8ed889269a7164c718afca541304188423d"
 const linux6 = "1d92ad4b6987fa0347cc5d2fb6cf9e47c83f4f6caeb3b5ef6f629730528921c3"
 const linux7 = "fb848c99b9a43ec7866a23ea000c1939a168f5ff17314a0b88c7be711d7ef7d0"
 const linux8 = "5a3df89da7bf23d71ec63f111d9171c3f05047380a17812f20248e63cfded4fb"
 const initrd6 = "396ee89382efc154e95d7875976cce373a797fe93687ca8a27589116644c4bcd"
-const initrd7 = "5a39f9a9c7598d32872c704ba30a672f2c3ebbfd6acc9c7e1d00c58b719bbad2"
-const initrd8 = "4c1dc1f491eb4e4e3e5e34a36df4fd84932bb09a01b248edbcb1581d16ce4dba"
 const after_fw1 = "d178973815433fb05963afc97100037c0dc91f589592077f4575e6dbb78ae056"
 const after_fw2 = "0c15afcb877b7c89db09c6cecef1feb01bccb03ae2405c8b011488389ea87b84"
 const after_linux6 = "dd4a123a5dc58f91125f1e095413941f8dcd0e9b5d756be511cda68b461400a2"
@@ -189,15 +185,6 @@ const after_linux8 = "faf6adc222775ec8637ef2d5461d4c0fcf403ddaddc543af83e855b0fa
 const after_initrd6 = "8ed36081e4999dda641d86a3c530452366aff2faa770fe829eaae5e6ab056825"
 const after_initrd7 = "a489b0bc19a2b7990ff60766a11c774889720c7e428be4a6ba371a637abd168a"
 const after_initrd8 = "72363b24b33f21f312c01a478b2ddf3da806bbed83ffd0f3ad0565dfc92e8a4b"
-
-const january: Text = """
-  # January
-  fw2 {fw1} {fw2}
-  linux7 {linux6} {linux7}
-  linux8 {linux6} {linux8}
-  linux7 {initrd6} {initrd7}
-  linux8 {initrd6} {initrd8}
-  """
 
 fn machine_log(firmware: Str, kernel: Str, initrd: Str) -> Text {
   "firmware 0 {firmware}\nloader 4 {loader}\nkernel 4 {kernel}\ninitrd 9 {initrd}\n"
@@ -225,82 +212,6 @@ fn with_updates(updates: Str, scene: fn()) {
     write_file("policy", january_sets[..4].join(""))
     write_file("updates.txt", updates)
     scene()
-  })
-}
-
-test "a set is printed for each combination of updates, in order" with scenarios {
-  with_updates(january, () => {
-    expect run_command(policy_with_updates) == CommandResult { stdout: january_sets.join("") }
-
-    write_file("updates.txt", "# Nothing yet\n")
-    expect run_command(policy_with_updates) == CommandResult { stdout: january_sets[0] }
-  })
-}
-
-// Three digests, of which each is updated to the next, and the registers that they give.
-const link1 = "4b68ab3847feda7d6c62c1fbcbeebfa35eab7351ed5e78f4ddadea5df64b8015"
-const link2 = "18f5384d58bcb1bba0bcd9e6a6781d1a6ac2cc280c330ecbab6cb7931b721552"
-const link3 = "bbeebd879e1dff6918546dc0c179fdde505f2a21591c9a9c96e36b054ec5af83"
-const after_links_1_2 = "9dc14e449d088c14860a6fea3a4a320840fa83b09fddd6e93034b3845d4af9d4"
-const after_links_2_2 = "bddd2b9e539779c5f215a8adf8ac5c23eabcf164d2205007eccdb9ac312fbd1b"
-const after_links_1_3 = "5907eee9d811c7e036e16b19aaeeaeae06a095026694efa9ef92964e44fb530b"
-const after_links_2_3 = "d5ab420889e77514dbddcaa34d840f47f441d6686f469839bee3d408c4f905d7"
-const after_link1 = "2eef83a0a035de5169e08b289886cd3f2e252efd47d80570426eef952563e183"
-const after_link2 = "197fe52f55c43d063a2c05a541268de7708c77d4379f9bd5357e6c0b538387a6"
-
-test "an old digest is replaced in every register, and only where the log has it" with scenarios {
-  with_updates("a {link1} {link2}\nb {link2} {link3}\n", () => {
-    write_file("good.log", "loader 4 {link1}\nshim 4 {link2}\nloader 7 {link1}\n")
-    sets = [
-      set_text("v1", [(4, after_links_1_2), (7, after_link1)]),
-      set_text("v1+a", [(4, after_links_2_2), (7, after_link2)]),
-      set_text("v1+b", [(4, after_links_1_3), (7, after_link1)]),
-      set_text("v1+a+b", [(4, after_links_2_3), (7, after_link2)]),
-    ]
-    expect run_command("{policy_with_updates} --name v1") == printed(sets.join("\n"))
-  })
-}
-
-test "combinations with the same values each get a set" with scenarios {
-  with_updates("a {fw1} {fw2}\nb {fw1} {fw2}\n", () => {
-    sets = ["trusted+a", "trusted+b"].map(
-      name => machine_set(name, after_fw2, after_linux6, after_initrd6)
-    )
-    expect run_command(policy_with_updates)
-      == CommandResult { stdout: january_sets[0] + sets.join("") }
-  })
-}
-
-test "no policy comes from bad updates, and the log's errors come first" with scenarios {
-  with_updates("fw2 {fw1} {fw2}\n\nfw3 {fw2} {fw3}\nbroken\n", () => {
-    expect run_command(policy_with_updates)
-      == bad_input("updates.txt: line 3: no event of the trusted log has the old digest")
-
-    remove_file("updates.txt")
-    expect run_command(policy_with_updates) == bad_input("updates.txt: no such file or folder")
-
-    write_file("good.log", "")
-    expect run_command(policy_with_updates)
-      == bad_input("good.log: no events, so its policy would accept an unmeasured boot")
-
-    write_file("good.log", "rom")
-    expect run_command(policy_with_updates)
-      == bad_input("good.log: line 1: expected a stage, a register and a digest")
-  })
-}
-
-test "appended sets allow each combination, but not half of an update" with scenarios {
-  (firmware, initrd) = (each(fw1, fw2), each(initrd6, initrd7, initrd8))
-  with_updates(january, () => {
-    write_file("policy", good_set("current").trim_end() + run_command(policy_with_updates).stdout)
-    expect run_command(plain_release) == released()
-
-    for (kernel, its_initrd) in [(linux6, initrd6), (linux7, initrd7), (linux8, initrd8)] {
-      write_file("boot.log", machine_log(firmware, kernel, initrd))
-      outcome = run_command(plain_release)
-      expect (outcome.exit_code, outcome.stdout)
-        == if initrd == its_initrd { (0, disk_secret) } else { (1, "") }
-    }
   })
 }
 
@@ -640,11 +551,7 @@ test "an appended set lets a boot differ in the listed registers, and in no othe
 
 // README.md's machine, which extends registers 0, 4 and 9.
 const old_initrd = "59b31f17af7d53ba28cc8da9e3938ed81981f3db159f017ef1b2afa28882bfe1"
-const new_initrd = "ddcc6ce1e8ff59b51d47641fe7c4ca548297d5ac4daab4925292bde4e603aee0"
 const after_old_initrd = "6437369da27fa6ee46f79150a89c1e6b520a50ee5bd8d36c989108c7dfe45a77"
-const after_new_initrd = "af9aed04e0dc91a22c236e9538c031ae69a8b0a80426a91839037c95d5763660"
-const kernel_change: Text = "{old_kernel} {new_kernel}\n"
-const initrd_change: Text = "{old_initrd} {new_initrd}\n"
 
 fn readme_log(kernel: Str) -> Text {
   "firmware 0 {firmware_v1}\nkernel 4 {kernel}\ninitrd 9 {old_initrd}\n"
@@ -656,35 +563,6 @@ fn with_readme_machine(updates: Str, scene: fn()) {
     write_file("boot.log", readme_log(old_kernel))
     write_file("policy", machine_set("märz", after_v1, after_old_kernel, after_old_initrd))
     scene()
-  })
-}
-
-test "an unseen character can't split an update, or bring back a commented one" with scenarios {
-  (updates, line_number) = each(
-    ("\u{feff}linux7 {kernel_change}linux7 {initrd_change}", 1),
-    ("\u{feff}#linux7 {kernel_change}", 1),
-    ("# für März\nlinux7 {kernel_change}linux\u{200b}7 {initrd_change}", 3),
-    ("linux7 {kernel_change}lin\u{ad}ux7 {initrd_change}", 2),
-    ("linux7 {kernel_change}linu\u{445}7 {initrd_change}", 2),
-  )
-  message = "updates.txt: line {line_number}: "
-    + "an update's name can only have the ASCII characters ! to ~"
-  with_readme_machine(updates, () => {
-    expect run_command(policy_with_updates) == bad_input(message)
-    expect run_command(release_with_updates) == released()
-    expect added_lines(readme_log(new_kernel)) == ["the updates can't be used: {message}"]
-  })
-}
-
-test "comments, stages and the names of sets needn't be ASCII" with scenarios {
-  name = "!linux-7.1_rc~"
-  comments = "# für März\n  #\u{200b}linux8 {kernel_change}"
-  with_readme_machine("{comments}{name} {kernel_change}{name} {initrd_change}", () => {
-    write_file("good.log", readme_log(old_kernel).replace("kernel", "\u{feff}ядро"))
-    expect run_command("{policy_with_updates} --name märz") == CommandResult {
-      stdout: machine_set("märz", after_v1, after_old_kernel, after_old_initrd)
-        + machine_set("märz+{name}", after_v1, after_new_kernel, after_new_initrd),
-    }
   })
 }
 

@@ -8,6 +8,7 @@ import ./machine { good_log, set_for }
 pub const disk_secret = "correct horse battery staple\n"
 pub const plain_release = "release --log boot.log --policy policy --reference good.log --secret key"
 pub const release_with_updates: Text = "{plain_release} --updates updates.txt"
+pub const policy_with_updates = "policy good.log --updates updates.txt"
 
 // The machine starts with a good boot, and with a pipe for standard output.
 pub fn with_machine(scene: fn()) {
