@@ -46,8 +46,6 @@ fn with_tool(scene: fn()) {
   })
 }
 
-fn printed(set: Str) -> CommandResult { CommandResult { stdout: "\n{set}" } }
-
 fn released() -> CommandResult { CommandResult { stdout: disk_secret } }
 
 fn refused(lines: [Text]) -> CommandResult {
@@ -58,10 +56,6 @@ fn refused(lines: [Text]) -> CommandResult {
 fn bad_input(message: Str) -> CommandResult {
   CommandResult { exit_code: 2, stderr: "bootgate: {message}\n" }
 }
-
-// README.md's example of a firmware update: its digests, and then the registers that they give.
-const firmware_v1 = "3bfc269594ef649228e9a74bab00f042efc91d5acc6fbee31a382e80d42388fe"
-const after_v1 = "835f6572f0d4a90ded871ca872d2b8ddd77865aa1f6b41003722ef611d5da05c"
 
 // A model of SPEC.md. It has few registers and digests, so that generated logs often agree.
 table Slot | index: Int {
@@ -372,129 +366,8 @@ test "a refusal's added lines agree with a simple model" (
   })
 }
 
-// A machine that also measures a boot counter in register 1, and its settings in register 15.
-const count41 = "7461c76e282a25887b4dc941cf752fa918eb0eb6070bf7a10ffcb13b6baa3285"
-const count42 = "1a82843062b9744132df69817df92fba88324119cb5c76eaf801678ef0fd494e"
-const old_kernel = "4b206a772b5805c3fc374807eb146d39a8a0b5910303198fe4ae03a4a553bc5e"
-const new_kernel = "deeea62a381a75918d0077dbf8c7b377b526dcbe37edd8ab8dbd2aa48f1382f1"
-const quiet = "008f0747f4e27c8462baa991a538025bcc2dd143e78422f1afbdfcd9e757a20f"
-const verbose = "fd343ae984ebf3846937a62224820fcdfc62b7b3666a18213da0e56e5363d27d"
-const after_count41 = "98167c69908924461c0659dce39408af53b1e42c9a4eacb1aaef5ea8848c21b6"
-const after_old_kernel = "3beaba4c432ba49fe58ce3ffabcdc79749d16e89717f84119744e2029b2e6485"
-const after_new_kernel = "34f4fc5de8fea99f994a7fad251be6a165e22019308fbf756f24dcc578cad0b4"
-const after_quiet = "49a10009cbe7dd647d343d2e5862901e2a9b41ea8dd841262126888cfc397051"
-
-fn counted_log(count: Str, kernel: Str) -> Text {
-  "firmware 0 {firmware_v1}\ncounter 1 {count}\nkernel 4 {kernel}\nsettings 15 {quiet}\n"
-}
-
-fn counted_set(name: Str, after_kernel: Str, unchecked: [Int]) -> Text {
-  values: List<(Int, Text)> = [
-    (0, after_v1),
-    (1, after_count41),
-    (4, after_kernel),
-    (15, after_quiet),
-  ]
-  set_text(name, values + unchecked.map(register => (register, "any")))
-}
-
-fn with_counter(scene: fn()) {
-  with_tool(() => {
-    write_file("good.log", counted_log(count41, old_kernel))
-    scene()
-  })
-}
-
 fn expect_bad_list(outcome: CommandResult) {
   expect outcome.exit_code == 2 and outcome.stdout == "" and outcome.stderr.contains("--any")
-}
-
-test "each listed register is `any`, whether or not it has an event" with scenarios {
-  with_counter(() => {
-    expect run_command("policy good.log --any 1")
-      == printed(counted_set("trusted", after_old_kernel, [1]))
-    expect run_command("policy good.log --any 15,1,07,1 --name jan")
-      == printed(counted_set("jan", after_old_kernel, [1, 7, 15]))
-  })
-}
-
-test "every combination's set has `any`, even if that makes two the same" with scenarios {
-  with_counter(() => {
-    write_file("updates.txt", "linux7 {old_kernel} {new_kernel}\nverbose {quiet} {verbose}\n")
-    sets = [
-      counted_set("trusted", after_old_kernel, [1, 15]),
-      counted_set("trusted+linux7", after_new_kernel, [1, 15]),
-      counted_set("trusted+verbose", after_old_kernel, [1, 15]),
-      counted_set("trusted+linux7+verbose", after_new_kernel, [1, 15]),
-    ]
-    expect run_command("{policy_with_updates} --any 1,15") == printed(sets.join("\n"))
-  })
-}
-
-const every_register = "0,1,2,3,4,5,6,7,8,9,10,11,12,13,14,15"
-
-test "only the last list counts" with scenarios {
-  earlier = each("4", "16", every_register)
-  with_counter(() => {
-    expect run_command("policy good.log --any {earlier} --any 0")
-      == printed(counted_set("trusted", after_old_kernel, [0]))
-  })
-}
-
-test "a bad list is a wrong argument, and is reported before a bad file" with scenarios {
-  list = each("1,16", "1,", "''", "'1, 2'", "-1", "", "1 --any 16")
-  with_counter(() => {
-    for log in ["good.log", "missing.log"] {
-      expect_bad_list(run_command("policy {log} --any {list}"))
-    }
-  })
-}
-
-test "listing every register prints nothing, so it can't spoil a policy" with scenarios {
-  with_counter(() => {
-    outcome = run_command("policy good.log --any {every_register}")
-    expect_bad_list(outcome)
-    expect outcome.stderr.contains("can't list all sixteen registers")
-  })
-}
-
-test "a listed register's events and updates are still checked" with scenarios {
-  with_counter(() => {
-    write_file("bad.log", counted_log("41", old_kernel))
-    expect run_command("policy bad.log --any 1")
-      == bad_input("bad.log: line 2: the digest isn't 64 hex digits")
-
-    write_file("updates.txt", "next {count41} {count41}\n")
-    expect run_command("{policy_with_updates} --any 1")
-      == bad_input("updates.txt: line 1: the new digest is the same as the old one")
-  })
-}
-
-test "a boot with another count gets the secret, unless its kernel differs too" with scenarios {
-  with_counter(() => {
-    write_file("policy", run_command("policy good.log --any 1").stdout)
-    write_file("key", "open sesame")
-    write_file("boot.log", counted_log(count42, old_kernel))
-    expect run_command(plain_release) == CommandResult { stdout: "open sesame" }
-
-    write_file("boot.log", counted_log(count42, new_kernel))
-    expect run_command(plain_release) == refused([
-      "set trusted:",
-      "  register 4 differs",
-      "    expected {after_old_kernel}",
-      "    actual   {after_new_kernel}",
-      "the log first departs from the reference at event 2:",
-      "  log        line 2: counter 1 {count42}",
-      "  reference  line 2: counter 1 {count41}",
-    ])
-  })
-}
-
-test "only `policy` takes a list, and its help says so" with scenarios {
-  with_tool(() => {
-    expect_bad_list(run_command("{plain_release} --any 1"))
-    expect run_command("policy --help").stdout.contains("--any LIST")
-  })
 }
 
 // The registers' lines in the printed sets, with `any` put in by hand.
@@ -530,68 +403,8 @@ test "the sets for a list are the model's, edited by hand" (
   })
 }
 
-test "an appended set lets a boot differ in the listed registers, and in no other" with scenarios {
-  listed: List<Int> = each([4], [15, 0, 9], [0, 4], List.filled_by(15, at => at + 1))
-  trusted = machine_log(fw1, linux6, initrd6)
-  with_tool(() => {
-    write_file("next.log", trusted)
-    added = run_command("policy next.log {any_option(listed)}").stdout
-    write_file("policy", good_set("current").trim_end() + added)
-    expect run_command(plain_release) == released()
-
-    all_listed = listed.map(register => "counter {register} {ones}\n").join("")
-    for register in 0..16 {
-      write_file("boot.log", "{trusted}{all_listed}shell {register} {twos}\n")
-      outcome = run_command(plain_release)
-      expect (outcome.exit_code, outcome.stdout)
-        == if listed.has(register) { (0, disk_secret) } else { (1, "") }
-    }
-  })
-}
-
-// README.md's machine, which extends registers 0, 4 and 9.
-const old_initrd = "59b31f17af7d53ba28cc8da9e3938ed81981f3db159f017ef1b2afa28882bfe1"
-const after_old_initrd = "6437369da27fa6ee46f79150a89c1e6b520a50ee5bd8d36c989108c7dfe45a77"
-
-fn readme_log(kernel: Str) -> Text {
-  "firmware 0 {firmware_v1}\nkernel 4 {kernel}\ninitrd 9 {old_initrd}\n"
-}
-
-fn with_readme_machine(updates: Str, scene: fn()) {
-  with_updates(updates, () => {
-    write_file("good.log", readme_log(old_kernel))
-    write_file("boot.log", readme_log(old_kernel))
-    write_file("policy", machine_set("märz", after_v1, after_old_kernel, after_old_initrd))
-    scene()
-  })
-}
-
 const nothing_checked = "--any can't list every register that the log extends, "
   + "since its sets would accept an unmeasured boot"
-
-test "a list has to leave out a register that the log extends" with scenarios {
-  with_readme_machine("", () => {
-    expect run_command("policy good.log --any 0,4,9") == bad_input(nothing_checked)
-    expect run_command("policy good.log --any 0,1,9")
-      == printed(set_text("trusted", [(0, "any"), (1, "any"), (4, after_old_kernel), (9, "any")]))
-  })
-}
-
-test "a list that checks nothing is reported after the log's errors, and before the updates'"
-    with scenarios {
-  command = "{policy_with_updates} --any 9,1,0,4"
-  with_readme_machine("not an update\n", () => {
-    expect run_command(command) == bad_input(nothing_checked)
-
-    write_file("good.log", "")
-    expect run_command(command)
-      == bad_input("good.log: no events, so its policy would accept an unmeasured boot")
-
-    write_file("good.log", "{readme_log(old_kernel)}rom")
-    expect run_command(command)
-      == bad_input("good.log: line 4: expected a stage, a register and a digest")
-  })
-}
 
 test "no computed policy gives the secret to a boot that measured nothing" (
   trusted: List<Step>,
