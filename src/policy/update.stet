@@ -133,10 +133,10 @@ pub spec fn chosen_names(updates: Updates, choice: Choice) -> List<Text> {
   range_list(0, updates.size).filter(at => is_chosen(choice, at)).map(at => updates[at].name)
 }
 
-pub fn names(updates: Updates, choice: Choice) -> List<Text> {
+pub fn names(updates: Updates, choice: Choice) -> List<Str> {
   claim result == chosen_names(updates, choice)
 
-  var chosen = List<Text>()
+  var chosen = List<Str>()
   for at, update in updates {
     if is_chosen(choice, at) { chosen.push(update.name) }
   }
